@@ -1,0 +1,15 @@
+# Notes
+
+## Open questions
+- **What is the station's format?** The spec says only that a start is relative to the previous item's, and that there are three players. The rest was made up here, and is set out in legacy/cues.h: text, with one cue file for each hour of the stream. No real playout machine has read it.
+- **Does a loading time belong to the item or to the player?** Taken as the item's, with one default for the night. Each player's first item is taken to be loaded before the stream begins.
+- **May one song's singing overlap the next one's?** The spec forbids only speech over singing. So a song follows a song at the marked fade, even if the first is still being sung.
+
+## Rules that must always hold
+1. Nobody talks over the singing.
+2. Nobody talks over another spoken link.
+3. A player is never given an item before it has finished the last one and had time to load.
+4. The old reader finds every item in the cue files at the millisecond that the running order gives.
+5. Everything in the playlist is played once, whole and in order, and nothing comes in over a song before its fade.
+6. There's no dead air unless no player is ready, and I'm told of any that there is.
+7. A run that fails or is cut short never leaves half a night's cues.
