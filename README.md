@@ -1,0 +1,2 @@
+# segue
+Writes the playout files for an overnight radio stream. SPEC.md has the brief.
