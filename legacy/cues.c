@@ -4,6 +4,7 @@
 #include <inttypes.h>
 #include <stdio.h>
 #include <stdlib.h>
+#include <string.h>
 
 static const char header[] = "CUES 1\n";
 
@@ -68,4 +69,79 @@ const char *cues_write_back_to_back(const cues_item *items, size_t count, cues_f
     free(text);
   }
   return NULL;
+}
+
+// Each take_ function moves the span past what it reads, and returns false if that isn't there.
+
+static void advance(cues_span *rest, size_t size) {
+  rest->data += size;
+  rest->size -= size;
+}
+
+static bool take_text(cues_span *rest, const char *text) {
+  size_t size = strlen(text);
+  if (rest->size < size || memcmp(rest->data, text, size) != 0) return false;
+  advance(rest, size);
+  return true;
+}
+
+static bool take_ms(cues_span *rest, int64_t *ms) {
+  size_t digits = 0;
+  for (*ms = 0; digits < 9 && digits < rest->size; digits++) {
+    char digit = rest->data[digits];
+    if (digit < '0' || digit > '9') break;
+    *ms = *ms * 10 + (digit - '0');
+  }
+  advance(rest, digits);
+  return digits > 0;
+}
+
+static bool take_cue(cues_span *rest, int *player, int64_t *delay_ms, cues_item *item) {
+  if (rest->size == 0) return false;
+  *player = rest->data[0] - 'A';
+  if (*player < 0 || *player >= CUES_PLAYERS) return false;
+  advance(rest, 1);
+  if (!take_text(rest, " ") || !take_ms(rest, delay_ms)) return false;
+  if (!take_text(rest, " ") || !take_ms(rest, &item->length_ms) || !take_text(rest, " ")) return false;
+
+  const char *end = memchr(rest->data, '\n', rest->size);
+  if (!end) return false;
+  item->audio = (cues_span){rest->data, (size_t)(end - rest->data)};
+  advance(rest, item->audio.size + 1);
+  return is_audio_name(item->audio);
+}
+
+cues_problem cues_read_timeline(const cues_span *files, size_t count, cues_entry_fn *on_entry, void *context) {
+  int64_t start_ms = 0;
+  uint32_t checksum = 0;
+  for (size_t file = 0; file < count; file++) {
+    cues_span rest = files[file];
+    if (!take_text(&rest, header)) return (cues_problem){"this isn't a cue file", file, 1};
+
+    size_t line = 2;
+    bool ends_night;
+    for (; !(ends_night = take_text(&rest, "END ")) && !take_text(&rest, "MORE "); line++) {
+      if (rest.size == 0) return (cues_problem){"the file is cut short", file, line};
+      cues_entry entry;
+      int64_t delay_ms;
+      if (!take_cue(&rest, &entry.player, &delay_ms, &entry.item)) return (cues_problem){"this isn't a cue", file, line};
+      if (start_ms > INT64_MAX - delay_ms) return (cues_problem){"the night is too long", file, line};
+      entry.start_ms = start_ms += delay_ms;
+      on_entry(context, entry);
+    }
+
+    char expected[16];
+    checksum = add_to_checksum(checksum, files[file].data, files[file].size - rest.size);
+    snprintf(expected, sizeof expected, "%08" PRIx32 "\n", checksum);
+    if (!take_text(&rest, expected)) {
+      return (cues_problem){"the checksum is wrong, so this file is damaged or doesn't follow the one before", file, line};
+    }
+    checksum = add_to_checksum(checksum, expected, strlen(expected));
+
+    bool is_last = file == count - 1;
+    if (rest.size > 0) return (cues_problem){"there's text after the checksum", file, line + 1};
+    if (ends_night && !is_last) return (cues_problem){"the night ends here, but there are more files", file, line};
+    if (!ends_night && is_last) return (cues_problem){"the next file is missing", file, line};
+  }
+  return (cues_problem){NULL, 0, 0};
 }

@@ -39,4 +39,16 @@ typedef void cues_file_fn(void *context, const char *name, cues_span contents);
 // on_file. Returns NULL, or else says what's wrong, in which case any files should be discarded.
 const char *cues_write_back_to_back(const cues_item *items, size_t count, cues_file_fn *on_file, void *context);
 
+// An item's place in the night. Its player is from 0 to 2, and its audio points into a cue file.
+typedef struct { int64_t start_ms; int player; cues_item item; } cues_entry;
+
+typedef void cues_entry_fn(void *context, cues_entry entry);
+
+// The file counts from 0 and the line from 1. The reason is NULL if nothing is wrong.
+typedef struct { const char *reason; size_t file, line; } cues_problem;
+
+// Reads a whole night, given at least one file, and passes each item to on_entry with its start
+// counted from the start of the stream. If there's a problem, the entries should be discarded.
+cues_problem cues_read_timeline(const cues_span *files, size_t count, cues_entry_fn *on_entry, void *context);
+
 #endif
