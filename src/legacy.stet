@@ -19,3 +19,6 @@ pub port Legacy {
   read_timeline(files: [CueFile]) readonly -> List<Entry> fails Unreadable
     require not files.is_empty()
 }
+
+// The letter that a cue file has for this player.
+pub fn Player.letter(self) -> Text { @name.upper_ascii() }
