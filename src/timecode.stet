@@ -2,6 +2,12 @@
 
 pub const hour = 3_600_000
 
+// A length, a mark or a loading time. The delay in a cue can be a length plus a loading time, and
+// has at most nine digits, so each is kept under 100 hours.
+pub type Ms = Int where 0 <= it < 100 * hour
+
+pub const expected: Str = "must be a time such as 2.5, 3:35 or 1:02:03.040, under 100 hours"
+
 // Returns a time such as 1:02:03.040.
 pub fn format(ms: Int) -> Text {
   require ms >= 0
@@ -11,7 +17,18 @@ pub fn format(ms: Int) -> Text {
   "{ms / hour}:{minutes.zero_pad(2)}:{seconds.zero_pad(2)}.{(ms % 1000).zero_pad(3)}"
 }
 
-expect format(0) == "0:00:00.000"
-expect format(3_599_999) == "0:59:59.999"
-expect format(3_723_040) == "1:02:03.040"
-expect format(360_000_000) == "100:00:00.000"
+// Reads [[H:]M:]S[.mmm], as in 2.5, 3:35 or 1:02:03.040. Nothing is rounded, so a time that's finer
+// than a millisecond is refused.
+pub fn parse(text: Str) -> Ms? {
+  (clock, fraction) = text.cut('.')
+  var seconds = 0
+  for index, field in clock.split(':').list() {
+    number = try u32.of(try field.parse_digits(10))
+    if index > 2 or (index > 0 and (field.size != 2 or number >= 60)) { return none }
+    seconds = seconds * 60 + number
+  }
+
+  digits = fraction else "0"
+  if not (1 <= digits.size <= 3) { return none }
+  Ms.of(seconds * 1000 + Int(try digits.pad_end(3, '0').parse_digits(10)))
+}

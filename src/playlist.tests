@@ -1,0 +1,77 @@
+const header: Str = "kind,title,file,length,intro_end,outro_start,fade_start,load\n"
+
+fn problem_with(text: Str) -> Text {
+  _ = parse(text, 2000) catch e { return e.message }
+  "none"
+}
+
+test "a song and a link are read" {
+  rows = "song,\"Tide, Rising\",a.flac,3:35,0:12.5,3:20,3:25,4\nlink,Zoë,zoë 1.wav,14,,,,\n"
+  marks = Marks { intro_end: 12_500, outro_start: 200_000, fade_start: 205_000 }
+  expect parse("{header}{rows}", 2000) == [
+    Item {
+      kind: :song(marks),
+      title: "Tide, Rising",
+      audio: "a.flac",
+      length: 215_000,
+      load: 4000,
+    },
+    Item { kind: :link, title: "Zoë", audio: "zoë 1.wav", length: 14_000, load: 2000 },
+  ]
+}
+
+test "a song with no marks is sung throughout, and has no fade" {
+  expect parse("{header}song,,a,10,,,,0", 2000) == [
+    Item {
+      kind: :song(Marks { intro_end: 0, outro_start: 10_000, fade_start: 10_000 }),
+      title: "",
+      audio: "a",
+      length: 10_000,
+      load: 0,
+    },
+  ]
+}
+
+test "a spreadsheet's file is read, with its columns in any order" {
+  text = "\u{feff}Load, File,Notes,Title,Kind,Length,fade_start,outro_start,intro_end\r\n"
+    + ",,,,,,,,\r\n1, a ,retake,Ann,Link, 5 ,,,\r\n"
+  expect parse(text, 2000)
+    == [Item { kind: :link, title: "Ann", audio: "a", length: 5000, load: 1000 }]
+}
+
+test "a mistake in a row is reported with its line" {
+  (row, problem) = each(
+    ("advert,,a,10,,,,", "kind must be song or link"),
+    ("song,,,10,,,,", "file can't be blank or have control characters"),
+    ("song,,\"a\nEND\",10,,,,", "file can't be blank or have control characters"),
+    ("song,,a,,,,,", "length can't be blank"),
+    ("song,,a,0,,,,", "length can't be 0"),
+    ("song,,a,10,10.001,,,", "intro_end is past the end of the song"),
+    ("song,,a,10,,10.001,,", "outro_start is past the end of the song"),
+    ("song,,a,10,,,10.001,", "fade_start is past the end of the song"),
+    ("song,,a,10,5,4.999,,", "outro_start is before intro_end"),
+    ("link,,a,10,,,8,", "a link can't have fade_start"),
+  )
+  expect problem_with("{header}link,,a,1,,,,\n{row}\n") == "line 3: {problem}"
+}
+
+test "a time that can't be read isn't taken as blank" {
+  expect problem_with("{header}song,,a,10,soon,,,") == "line 2: intro_end {timecode.expected}"
+  expect problem_with("{header}song,,a,10,,,,-1") == "line 2: load {timecode.expected}"
+}
+
+expect problem_with("") == "there's no column named kind"
+expect problem_with(header) == "there are no items"
+expect problem_with(header.replace("load", "laod")) == "there's no column named load"
+
+expect problem_with("{header}song,,a,10")
+  == "line 2: a row has a different number of cells than the header"
+
+expect problem_with(header.replace("load", "load,Load") + "link,,a,1,,,,1,9") != "none"
+
+test "a damaged playlist is read or refused, without a panic" (position: u8, byte: u8?) {
+  var bytes = concat([header, "song,\"é\",a,1:03:35,0:12.5,3:20,3:25,4\nlink,Ann,b,14,,,,\n"])
+  at = Int(position) % bytes.size
+  if byte is some(new) { bytes[at] = new } else { bytes.truncate(at) }
+  _ = problem_with(bytes.utf8_lossy())
+}
