@@ -1,0 +1,75 @@
+// Decides when each item starts, and on which player.
+import ./legacy { Player }
+import ./playlist { Item }
+import ./timecode { Ms }
+
+// Milliseconds from the start of the stream.
+pub type Time = Int where it >= 0
+
+pub data Slot { item: Item, player: Player, start: Time }
+
+pub fn Slot.end(self) -> Time { @start + @item.length }
+
+// Takes the items in order, and starts each as early as the rules allow.
+pub fn arrange(items: [Item]) -> List<Slot> {
+  var desk = Desk {}
+  for item in items { desk.place(item) }
+  desk.slots
+}
+
+// The night so far, and what it means for the next item.
+type Desk {
+  slots: List<Slot> = [],
+  held_until: Time = 0,  // The last item has started, and every song has reached its fade.
+  singing_until: Time = 0,
+  speech_until: Time = 0,
+  finishes: [Time?; 3] = [none; 3],  // When each player ends its last item, if it has had one.
+}
+
+fn Desk.place(edit self, item: Item) {
+  wanted = @earliest_on_air(item)
+  start = max(
+    wanted,
+    min(@ready_at(:a, item.load), min(@ready_at(:b, item.load), @ready_at(:c, item.load))),
+  )
+  slot = Slot { item, player: @choose_player(start, item.load), start }
+
+  match item.kind {
+    :song(marks) => {
+      @held_until = start + marks.fade_start
+      @singing_until = max(@singing_until, start + marks.outro_start)
+    }
+    :link => {
+      @held_until = start
+      @speech_until = slot.end()
+    }
+  }
+
+  @finishes[Int(slot.player)] = slot.end()
+  @slots.push(slot)
+}
+
+// When the item could start if a player were ready. A song comes in under the speech, so that the
+// singing begins just as the speech ends.
+fn Desk.earliest_on_air(self, item: Item) -> Time {
+  clear_at = match item.kind {
+    :song(marks) => @speech_until - marks.intro_end
+    :link => max(@speech_until, @singing_until)
+  }
+
+  max(@held_until, clear_at)
+}
+
+// A player's first item is loaded before the stream begins.
+fn Desk.ready_at(self, player: Player, load: Ms) -> Time {
+  if @finishes[Int(player)] is some(finish) { finish + load } else { 0 }
+}
+
+// Of the players that are ready by `start`, takes the one that finished last. That keeps the one
+// that has been idle longest for a later item, which may be slow to load.
+fn Desk.choose_player(self, start: Time, load: Ms) -> Player {
+  Player.all
+      .filter(player => @ready_at(player, load) <= start)
+      .min_by(player => -@ready_at(player, load))
+    else panic("the start waits for a player")
+}

@@ -1,0 +1,96 @@
+import ./samples { link, song }
+
+// Returns each item's player and start, as in "A0 B90".
+fn plan(items: [Item]) -> Text {
+  arrange(items).map(slot => "{slot.player.letter()}{slot.start}").join(" ")
+}
+
+expect plan([]) == ""
+
+test "a song comes in at the last one's fade, or at its end if it has none" {
+  expect plan([song(100, 10, 80, 90), song(100, 0, 100, 100), song(100, 10, 80, 90)])
+    == "A0 B90 B190"
+}
+
+test "a link waits for both the fade and the end of the singing" {
+  expect plan([song(100, 10, 80, 90), link(20)]) == "A0 B90"
+  expect plan([song(100, 10, 95, 90), link(20)]) == "A0 B95"
+}
+
+test "a link waits for singing that outlasts a later song" {
+  expect plan([song(100, 0, 100, 50), song(10, 0, 10, 10), link(5)]) == "A0 B50 A100"
+}
+
+test "a song starts under a link, and is sung just as the link ends" {
+  expect plan([link(30), song(100, 12, 80, 90)]) == "A0 B18"
+  expect plan([link(30), song(100, 0, 80, 90)]) == "A0 A30"
+}
+
+test "a song whose intro is longer than the link starts with it" {
+  expect plan([song(100, 10, 80, 90), link(5), song(100, 20, 80, 90)]) == "A0 B90 C90"
+}
+
+test "links never overlap, even with an instrumental between them" {
+  expect plan([link(30), link(10)]) == "A0 A30"
+  expect plan([link(30), song(5, 5, 5, 0), link(10)]) == "A0 B25 A30"
+}
+
+test "an item waits for a player to finish and load" {
+  expect plan([link(1, 9), link(1, 9), link(1, 9), link(1, 9), link(1, 9)]) == "A0 B1 C2 A10 B11"
+}
+
+test "the player that has been idle longest is kept for an item that's slow to load" {
+  expect plan([link(10, 1), link(10, 1), link(10, 20), link(10, 1), link(10, 30)])
+    == "A0 B10 C20 B30 A40"
+}
+
+// The model plays the night one millisecond at a time, so its times are kept small.
+type Short = Int where 0 <= it <= 6
+
+data Sketch { is_link: Bool, intro: Short, singing: Short, outro: Short, fade: Short, load: Short }
+
+fn Sketch.item(self) -> Item {
+  length = 1 + @intro + @singing + @outro
+  if @is_link { return link(length, @load * @load) }
+  song(length, @intro, 1 + @intro + @singing, length * @fade / 6, @load * @load)
+}
+
+fn is_spoken(item: Item, start: Int, now: Int) -> Bool {
+  item.kind is :link and start <= now < start + item.length
+}
+
+fn is_sung(item: Item, start: Int, now: Int) -> Bool {
+  item.kind is :song(marks) and start + marks.intro_end <= now < start + marks.outro_start
+}
+
+// Whether the item may follow the earlier ones at this time and on this player.
+fn is_allowed(earlier: [Slot], item: Item, start: Int, player: Player) -> Bool {
+  for slot in earlier {
+    if start < slot.start { return false }
+    if slot.item.kind is :song(marks) and start < slot.start + marks.fade_start { return false }
+    if slot.player == player and start - item.load < slot.start + slot.item.length { return false }
+
+    // Voices are heard in the playlist's order, so the earlier one has to be over, and not just
+    // silent, when this one begins. Two songs may be sung together.
+    var has_begun = false
+    for now in start..slot.start + slot.item.length {
+      has_begun = has_begun or is_spoken(item, start, now) or is_sung(item, start, now)
+      if has_begun and is_spoken(slot.item, slot.start, now) { return false }
+      if has_begun and item.kind is :link and is_sung(slot.item, slot.start, now) { return false }
+    }
+  }
+
+  true
+}
+
+test "each item starts at the first millisecond that the rules allow" (sketches: List<Sketch>) {
+  items = sketches.first_items(30).map(sketch => sketch.item())
+  slots = arrange(items)
+  expect slots.map(slot => slot.item) == items
+  for at, slot in slots {
+    expect is_allowed(slots[..at], slot.item, slot.start, slot.player)
+    for start in (if at == 0 { 0 } else { slots[at - 1].start })..slot.start {
+      expect not Player.all.any(player => is_allowed(slots[..at], slot.item, start, player))
+    }
+  }
+}
