@@ -1,0 +1,43 @@
+// Turns a playlist into a night's files, and has the old reader check them.
+import ./cues
+import ./legacy { CueFile, Entry, Legacy }
+import ./playlist { Item }
+import ./running_order
+import ./schedule { Slot }
+
+// Only `prepare` makes one of these, so its files have been through the old reader.
+pub type Playout {
+  pub readonly slots: List<Slot>,
+  pub readonly cue_files: List<CueFile>,
+  pub readonly running_order: Text,
+}
+
+// The old reader didn't find what the new writer meant, so one of them has a bug.
+pub data Disagreement { detail: Text }
+
+pub fn prepare(items: [Item]) -> Playout {
+  require not items.is_empty()
+
+  slots = schedule.arrange(items)
+  cue_files = cues.encode(slots)
+  entries = Legacy.read_timeline(cue_files) catch e {
+    fail Disagreement { detail: "{e.file}: line {e.line}: {e.reason}" }
+  }
+
+  if entries.size != slots.size {
+    fail Disagreement { detail: "it found {entries.size} of {slots.size} items" }
+  }
+
+  for at, slot in slots {
+    if not agree(entries[at], slot) { fail Disagreement { detail: "item {at + 1} is different" } }
+  }
+
+  Playout { running_order: running_order.text(slots), slots, cue_files }
+}
+
+fn agree(entry: Entry, slot: Slot) -> Bool {
+  entry.start == slot.start
+    and entry.player == slot.player
+    and entry.length == slot.item.length
+    and entry.audio == slot.item.audio.bytes
+}
