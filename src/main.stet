@@ -4,20 +4,34 @@ import io
 import system
 import ./cue_folder
 import ./legacy { Legacy }
+import ./playlist { Item }
+import ./playout
+import ./running_order
+import ./schedule { Slot }
+import ./timecode
 import ./timeline
 
 // Arranges a night's songs and recorded links on three players.
 data Options { command: Command }
 
 type Command =
+  // make a folder of cue files and a running order
+  | write(playlist: cli.File, folder: cli.File, Write)
   | timeline(folder: cli.File)  // print what the old reader finds in a folder's cue files
 
-Options is cli.Cli { command as "COMMAND" }
+data Write {
+  load: Text = "2",  // the loading time of an item that doesn't give its own, such as 2.5 or 0:03
+}
 
-table Fault  | exit_code: u8 {
-  bad_input  | 1
-  cant_read  | 2
-  cant_write | 3
+Options is cli.Cli { command as "COMMAND" }
+Write is cli.Cli { load as "--load TIME" }
+
+table Fault    | exit_code: u8 {
+  bad_input    | 1
+  bad_option   | 2
+  cant_read    | 2
+  cant_write   | 3
+  not_verified | 4
 }
 
 data Failure { fault: Fault, message: Text }
@@ -26,6 +40,45 @@ fn print(text: Str) {
   io.write_stdout(text) catch e {
     fail Failure { fault: :cant_write, message: "the output is incomplete: {e.unquoted()}" }
   }
+}
+
+fn read_playlist(file: cli.File, default_load: timecode.Ms) -> List<Item> {
+  text = io.read_text(file.path()) catch e {
+    fail Failure {
+      fault: if e.reason is :not_utf8 { :bad_input } else { :cant_read },
+      message: e.unquoted(),
+    }
+  }
+
+  playlist.parse(text, default_load) catch e {
+    fail Failure { fault: :bad_input, message: "{file.text()}: {e.message}" }
+  }
+}
+
+fn warn_of_dead_air(slots: [Slot]) {
+  for gap in running_order.dead_air(slots) {
+    when = "{timecode.format(gap.length)} of dead air at {timecode.format(gap.start)}"
+    io.print_error("segue: warning: {when}, while item {gap.before + 1} loads")
+  }
+}
+
+fn write_night(file: cli.File, folder: cli.File, options: Write) {
+  default_load = timecode.parse(options.load)
+    else fail Failure { fault: :bad_option, message: "--load {timecode.expected}" }
+
+  night = playout.prepare(read_playlist(file, default_load)) catch playout.Disagreement(e) {
+    fail Failure {
+      fault: :not_verified,
+      message: "nothing was written, because the old reader disagrees: {e.detail}",
+    }
+  }
+
+  cue_folder.save(folder.path(), night) catch e {
+    fail Failure { fault: :cant_write, message: "{folder.text()}: {e}" }
+  }
+
+  warn_of_dead_air(night.slots)
+  print("Wrote {running_order.summary(night.slots)}. The old reader agrees.\n")
 }
 
 fn show_timeline(folder: cli.File) {
@@ -46,6 +99,7 @@ fn show_timeline(folder: cli.File) {
 
 fn run(command: Command) {
   match command {
+    :write(file, folder, options) => write_night(file, folder, options)
     :timeline(folder) => show_timeline(folder)
   }
 }

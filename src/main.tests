@@ -1,9 +1,17 @@
 // These tests run the real main on a simulated machine, with the real C code.
-import server/scenarios { CommandResult, remove_file, run_command, write_file }
+import server/scenarios {
+  CommandResult, check_all_or_nothing, check_concurrent, read_file, remove_file, run_command,
+  write_file,
+}
 import ./legacy { Track }
 
+const header: Str = "kind,title,file,length,intro_end,outro_start,fade_start,load\n"
+
 fn with_tool(scene: fn()) {
-  scenarios.run(main, autostart: false, files: [("other/notes", "")], scene)
+  night = "{header}song,Mix,mix.flac,1:00:10,,59:50,1:00:00,\nlink,Ann,ann.wav,20,,,,\n"
+  stings = header + "link,Sting,sting.wav,1,,,,\n".repeat(4)
+  files: [(Str, [u8])] = [("other/notes", "mine"), ("night.csv", night), ("stings.csv", stings)]
+  scenarios.run(main, autostart: false, files: files, scene)
 }
 
 fn refusal(exit_code: Int, message: Str) -> CommandResult {
@@ -46,4 +54,91 @@ test "timeline says why it can't read a night" with scenarios {
     expect run_command("timeline other") == refusal(1, "other: there are no cue files here")
     expect run_command("timeline missing") == refusal(2, "missing: no such file or folder")
   })
+}
+
+test "write makes cue files that the old reader reads as the running order has them"
+    with scenarios {
+  with_tool(() => {
+    expect run_command("write night.csv out") == CommandResult {
+      stdout: "Wrote 2 items in 1:00:20.000, with no dead air. The old reader agrees.\n",
+    }
+
+    expect read_file("out/running-order.txt") == """
+      Running order: 2 items in 1:00:20.000, with no dead air
+
+      No.        Start          End  Player  Kind     Voice in    Voice out  Title  File
+        1  0:00:00.000  1:00:10.000  A       song  0:00:00.000  0:59:50.000  Mix    mix.flac
+        2  1:00:00.000  1:00:20.000  B       link  1:00:00.000  1:00:20.000  Ann    ann.wav
+
+      """
+    expect read_file("out/hour-02.cue") is some(text) and text.contains("B 3600000 20000 ann.wav\n")
+    expect run_command("timeline out").stdout == """
+            Start          End  Player  File
+      0:00:00.000  1:00:10.000  A       mix.flac
+      1:00:00.000  1:00:20.000  B       ann.wav
+
+      """
+  })
+}
+
+test "--load sets the loading time, and dead air gets a warning" with scenarios {
+  with_tool(() => {
+    expect run_command("write stings.csv quick") == CommandResult {
+      stdout: "Wrote 4 items in 0:00:04.000, with no dead air. The old reader agrees.\n",
+    }
+
+    expect run_command("write stings.csv slow --load 2.001") == CommandResult {
+      stdout: "Wrote 4 items in 0:00:04.001, with 0:00:00.001 of dead air. The old reader agrees.\n",
+      stderr: "segue: warning: 0:00:00.001 of dead air at 0:00:03.000, while item 4 loads\n",
+    }
+  })
+}
+
+test "write says what's wrong, and makes no folder" with scenarios {
+  with_tool(() => {
+    write_file("bad.csv", "{header}song,,a,10,11,,,\n")
+    write_file("latin.csv", concat([header, "link,Zo", [0xeb], ",a,1,,,,\n"]))
+    expect run_command("write bad.csv out")
+      == refusal(1, "bad.csv: line 2: intro_end is past the end of the song")
+    expect run_command("write latin.csv out") == refusal(1, "latin.csv: it isn't UTF-8 text")
+    expect run_command("write missing.csv out") == refusal(2, "missing.csv: no such file or folder")
+    expect run_command("write night.csv out --load soon")
+      == refusal(2, "--load {timecode.expected}")
+    expect run_command("timeline out") == refusal(2, "out: no such file or folder")
+  })
+}
+
+test "a night that the old reader disagrees with isn't written" with scenarios {
+  with_tool(() => {
+    Legacy.read_timeline.answer_next([])
+    expect run_command("write night.csv out")
+      == refusal(4, "nothing was written, because the old reader disagrees: it found 0 of 2 items")
+    expect run_command("timeline out") == refusal(2, "out: no such file or folder")
+  })
+}
+
+test "a folder with anything in it is left alone" with scenarios {
+  with_tool(() => {
+    expect run_command("write night.csv other") == refusal(3, "other: it already exists")
+    expect read_file("other/notes") == "mine" and read_file("other/hour-01.cue") is none
+  })
+}
+
+test "whatever fails, the folder is whole or isn't there" with scenarios {
+  with_tool(() => check_all_or_nothing("write night.csv out", reads: ["timeline out"]))
+}
+
+table Rival | arguments: Str {
+  night     | "write night.csv out"
+  stings    | "write stings.csv out"
+  reader    | "timeline out"
+}
+
+test "two commands at once act as if one ran after the other" (first: Rival, second: Rival)
+    with scenarios {
+  with_tool(
+    () => check_concurrent(first.arguments, second.arguments, reads: ["timeline out"], busy: [
+      "it's busy",
+    ])
+  )
 }
