@@ -1,6 +1,7 @@
 // Decides when each item starts, and on which player.
 import ./legacy { Player }
 import ./playlist { Item }
+import ./rules
 import ./timecode { Ms }
 
 // Milliseconds from the start of the stream.
@@ -12,8 +13,19 @@ pub fn Slot.end(self) -> Time { @start + @item.length }
 
 // Takes the items in order, and starts each as early as the rules allow.
 pub fn arrange(items: [Item]) -> List<Slot> {
+  claim result.map(slot => slot.item) == items
+  claim rules.speech_is_clear(result)
+  claim rules.players_have_time(result)
+  claim rules.waits_its_turn(result)
+  claim rules.has_no_needless_silence(result)
+
   var desk = Desk {}
-  for item in items { desk.place(item) }
+  for at, item in items {
+    invariant desk.slots.map(slot => slot.item) == items[..at]
+
+    desk.place(item)
+  }
+
   desk.slots
 }
 
@@ -25,14 +37,46 @@ type Desk {
   speech_until: Time = 0,
   finishes: [Time?; 3] = [none; 3],  // When each player ends its last item, if it has had one.
 }
+  claim rules.speech_is_clear(@slots)
+  claim rules.players_have_time(@slots)
+  claim rules.waits_its_turn(@slots)
+  claim rules.has_no_needless_silence(@slots)
+
+  // The other fields hold the next item back for as long as any slot needs.
+  claim every slot in @slots {
+    match slot.item.kind {
+      :song(marks) => slot.start + marks.fade_start <= @held_until
+        and slot.start + marks.outro_start <= @singing_until
+      :link => slot.start <= @held_until and slot.start + slot.item.length <= @speech_until
+    }
+  }
+  claim every slot in @slots {
+    @finishes[Int(slot.player)] is some(finish) and slot.start + slot.item.length <= finish
+  }
+
+  // And they hold it no longer than that.
+  claim is_reached(@slots, max(@held_until, max(@singing_until, @speech_until)))
+  claim every player: Player {
+    if @finishes[Int(player)] is some(finish) {
+      any slot in @slots {
+        slot.player == player and slot.start + slot.item.length == finish
+      }
+    }
+  }
+
+spec fn is_reached(slots: [Slot], time: Int) -> Bool {
+  time == 0 or any slot in slots { time <= slot.start + slot.item.length }
+}
 
 fn Desk.place(edit self, item: Item) {
+  claim @slots.map(slot => slot.item) == (old @slots).map(slot => slot.item) + [item]
+
   wanted = @earliest_on_air(item)
   start = max(
     wanted,
     min(@ready_at(:a, item.load), min(@ready_at(:b, item.load), @ready_at(:c, item.load))),
   )
-  slot = Slot { item, player: @choose_player(start, item.load), start }
+  placed = Slot { item, player: @choose_player(start, item.load), start }
 
   match item.kind {
     :song(marks) => {
@@ -41,12 +85,12 @@ fn Desk.place(edit self, item: Item) {
     }
     :link => {
       @held_until = start
-      @speech_until = slot.end()
+      @speech_until = placed.end()
     }
   }
 
-  @finishes[Int(slot.player)] = slot.end()
-  @slots.push(slot)
+  @finishes[Int(placed.player)] = placed.end()
+  @slots.push(placed)
 }
 
 // When the item could start if a player were ready. A song comes in under the speech, so that the
@@ -68,6 +112,8 @@ fn Desk.ready_at(self, player: Player, load: Ms) -> Time {
 // Of the players that are ready by `start`, takes the one that finished last. That keeps the one
 // that has been idle longest for a later item, which may be slow to load.
 fn Desk.choose_player(self, start: Time, load: Ms) -> Player {
+  claim @ready_at(result, load) <= start
+
   Player.all
       .filter(player => @ready_at(player, load) <= start)
       .min_by(player => -@ready_at(player, load))
