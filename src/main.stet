@@ -11,6 +11,13 @@ import ./schedule { Slot }
 import ./timecode
 import ./timeline
 
+// The only thing that's ever written is a night that the old reader has verified.
+claim before cue_folder.save(_, night) {
+  any playout.prepare(_) returned verified { verified == night }
+}
+
+claim never uses files except [files.read, cue_folder.save]
+
 // Arranges a night's songs and recorded links on three players.
 data Options { command: Command }
 

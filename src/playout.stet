@@ -2,6 +2,7 @@
 import ./cues
 import ./legacy { CueFile, Entry, Legacy }
 import ./playlist { Item }
+import ./rules
 import ./running_order
 import ./schedule { Slot }
 
@@ -11,12 +12,23 @@ pub type Playout {
   pub readonly cue_files: List<CueFile>,
   pub readonly running_order: Text,
 }
+  claim rules.speech_is_clear(@slots)
+  claim rules.players_have_time(@slots)
+  claim rules.waits_its_turn(@slots)
+  claim rules.has_no_needless_silence(@slots)
 
 // The old reader didn't find what the new writer meant, so one of them has a bug.
 pub data Disagreement { detail: Text }
 
 pub fn prepare(items: [Item]) -> Playout {
   require not items.is_empty()
+  claim if succeeds { result.slots.map(slot => slot.item) == items }
+  claim if succeeds { result.running_order == running_order.text(result.slots) }
+  claim if succeeds {
+    any Legacy.read_timeline(files) returned found {
+      files == result.cue_files and rules.is_timeline_of(found, result.slots)
+    }
+  }
 
   slots = schedule.arrange(items)
   cue_files = cues.encode(slots)

@@ -1,7 +1,7 @@
 // The rules that every schedule has to keep, as a listener or an engineer would check them. They
 // know nothing of how the schedule was made. A span includes its first millisecond, and not its
 // end.
-import ./legacy { Player }
+import ./legacy { Entry, Player }
 import ./schedule { Slot }
 
 spec fn end_of(slot: Slot) -> Int { slot.start + slot.item.length }
@@ -63,5 +63,15 @@ pub spec fn has_no_needless_silence(slots: [Slot]) -> Bool {
           slots[i].player == player and slots[j].start <= end_of(slots[i]) + slots[j].item.load
         }
       }
+  }
+}
+
+// The old reader found exactly these slots.
+pub spec fn is_timeline_of(entries: [Entry], slots: [Slot]) -> Bool {
+  entries.size == slots.size and every i in 0..slots.size {
+    entries[i].start == slots[i].start
+      and entries[i].player == slots[i].player
+      and entries[i].length == slots[i].item.length
+      and entries[i].audio == slots[i].item.audio.bytes
   }
 }
