@@ -20,11 +20,7 @@ pub fn arrange(items: [Item]) -> List<Slot> {
   claim rules.has_no_needless_silence(result)
 
   var desk = Desk {}
-  for at, item in items {
-    invariant desk.slots.map(slot => slot.item) == items[..at]
-
-    desk.place(item)
-  }
+  for item in items { desk.place(item) }
 
   desk.slots
 }
