@@ -13,3 +13,14 @@
 5. Everything in the playlist is played once, whole and in order, and nothing comes in over a song before its fade.
 6. There's no dead air unless no player is ready, and I'm told of any that there is.
 7. A run that fails or is cut short never leaves half a night's cues.
+
+## Other rules that a user would notice
+- Times count from the start of the stream, and not by the wall clock, so a change of the clocks makes no difference.
+- An item goes to the ready player that finished last, and a tie goes to the earlier letter. So the players don't take turns, and one may stay idle for a long time.
+- An item is never held back to keep a player free for a later one that's slow to load.
+- Dead air doesn't stop a night from being written, and the exit code is still 0.
+- Voices keep the playlist's order. A link waits for an earlier song's outro_start even if the song has no singing, and a song's intro_end waits for an earlier link's end.
+- A time that's finer than a millisecond is refused, and not rounded. So is a length of 0.
+- In the playlist, headings and kinds may be in any case, spaces around a cell are dropped, and blank rows are skipped. Only the first mistake is reported.
+- The same audio file may be listed more than once.
+- `timeline` reads the files named hour-*.cue and no others. It refuses a night whose files were edited by hand, and doesn't look at the running order.

@@ -1,2 +1,60 @@
 # segue
-Writes the playout files for an overnight radio stream. SPEC.md has the brief.
+Writes the playout files for an overnight radio stream. It overlaps songs and recorded links on three players, without talking over the singing. It replaces the old C writer in legacy/, which puts items back to back, and has the old C reader check each night before it's saved.
+
+## Running it
+Build it with `stet release -o out/segue`, which needs a C compiler. Keep the whole of out/ together.
+
+    $ out/segue write examples/night.csv tonight
+    Wrote 6 items in 0:10:32.900, with no dead air. The old reader agrees.
+
+    $ head -6 tonight/running-order.txt
+    Running order: 6 items in 0:10:32.900, with no dead air
+
+    No.        Start          End  Player  Kind     Voice in    Voice out  Title                File
+      1  0:00:00.000  0:00:21.400  A       link  0:00:00.000  0:00:21.400  Ann opens the night  links/ann-1.wav
+      2  0:00:08.900  0:03:43.900  B       song  0:00:21.400  0:03:28.900  Harbour Lights       music/harbour.flac
+      3  0:03:33.900  0:07:36.150  A       song  0:03:41.900  0:07:28.900  Slow Tram            music/tram.flac
+
+    $ out/segue timeline tonight | head -3
+          Start          End  Player  File
+    0:00:00.000  0:00:21.400  A       links/ann-1.wav
+    0:00:08.900  0:03:43.900  B       music/harbour.flac
+
+`write` makes a folder, which has to be new or empty. It holds the running order, and a cue file such as hour-01.cue for each hour in which an item starts. legacy/cues.h describes their format. `timeline` prints what the old reader finds in such a folder.
+
+The exit code is 1 for a mistake in the playlist or the cue files, 2 for a wrong option or input that can't be read, 3 if output can't be written, and 4 if the old reader disagrees with the new writer.
+
+## The playlist
+It's a CSV file in UTF-8, with a row for each item in the order of play, as in [examples/night.csv](examples/night.csv). It needs all of these columns, and may have others.
+
+| Column | Holds | If it's blank |
+|-|-|-|
+| kind | `song`, or `link` for speech | |
+| title | what the running order calls it | there's no title |
+| file | the audio file's name, which isn't opened | |
+| length | how long it plays | |
+| intro_end | where a song's singing begins | it's sung from the start |
+| outro_start | where its singing ends | it's sung to the end |
+| fade_start | where the next item may come in | the next item waits for the end |
+| load | how long a player takes to load it | `--load TIME`, which is 2 seconds by default |
+
+A time is written as `2.5` (seconds), `3:35` or `1:02:03.040`, and is under 100 hours. The three marks count from the start of the song, and a link has none. For an instrumental, mark as singing whatever shouldn't be talked over.
+
+Each item starts as early as it can. A link waits for the fade, the singing and any other link. A song waits for the fade, and comes in under a link so that the singing begins as the link ends, though it never starts before the link does. If no player is ready, the item waits. Any dead air gets a warning, and a line in the running order.
+
+## What's proved, checked and tested
+**Proved of the schedule,** for any items (src/rules.stet):
+- Speech never overlaps marked singing or another link.
+- An item starts no sooner than its loading time after every earlier item on its player has ended.
+- Every item is scheduled once, in order, and none starts before an earlier song's fade.
+- There's silence before an item only if no player could have had it ready sooner.
+
+**Checked on every run:** the old reader decodes the cue files, and has to find the schedule's starts to the millisecond, with its players, lengths and file names. It's proved that a night is only saved after passing that check, and that the running order is made from the same schedule.
+
+**Only tested:**
+- Reading the playlist, printing times and tables, and reporting dead air.
+- That each overlap is as early as the rules allow, and that the old reader accepts what the new writer writes.
+- All of the C. It runs in a sandbox, with no access to your files.
+- That the folder holds the checked files, and appears whole or not at all, whatever fails.
+
+A million items take about 2.5 seconds and 900 MB.
