@@ -13,6 +13,7 @@
 5. Everything in the playlist is played once, whole and in order, and nothing comes in over a song before its fade.
 6. There's no dead air unless no player is ready, and I'm told of any that there is.
 7. A run that fails or is cut short never leaves half a night's cues.
+8. Each item starts as early as these rules allow, given the items before it.
 
 ## Other rules that a user would notice
 - Times count from the start of the stream, and not by the wall clock, so a change of the clocks makes no difference.

@@ -47,13 +47,14 @@ Each item starts as early as it can. A link waits for the fade, the singing and 
 - Speech never overlaps marked singing or another link.
 - An item starts no sooner than its loading time after every earlier item on its player has ended.
 - Every item is scheduled once, in order, and none starts before an earlier song's fade.
+- Each item starts at the first millisecond at which any player could take it, given the items before it, their fades, and that voices keep the playlist's order.
 - There's silence before an item only if no player could have had it ready sooner.
 
 **Checked on every run:** the old reader decodes the cue files, and has to find the schedule's starts to the millisecond, with its players, lengths and file names. It's proved that a night is only saved after passing that check, and that the running order is made from the same schedule.
 
 **Only tested:**
 - Reading the playlist, printing times and tables, and reporting dead air.
-- That each overlap is as early as the rules allow, and that the old reader accepts what the new writer writes.
+- That the old reader accepts what the new writer writes.
 - All of the C. It runs in a sandbox, with no access to your files.
 - That the folder holds the checked files, and appears whole or not at all, whatever fails.
 

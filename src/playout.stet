@@ -16,6 +16,7 @@ pub type Playout {
   claim rules.players_have_time(@slots)
   claim rules.waits_its_turn(@slots)
   claim rules.has_no_needless_silence(@slots)
+  claim rules.starts_are_earliest(@slots)
 
 // The old reader didn't find what the new writer meant, so one of them has a bug.
 pub data Disagreement { detail: Text }

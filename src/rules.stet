@@ -2,6 +2,7 @@
 // know nothing of how the schedule was made. A span includes its first millisecond, and not its
 // end.
 import ./legacy { Entry, Player }
+import ./playlist { Item }
 import ./schedule { Slot }
 
 spec fn end_of(slot: Slot) -> Int { slot.start + slot.item.length }
@@ -63,6 +64,37 @@ pub spec fn has_no_needless_silence(slots: [Slot]) -> Bool {
           slots[i].player == player and slots[j].start <= end_of(slots[i]) + slots[j].item.load
         }
       }
+  }
+}
+
+// Whether an item that starts at this time leaves an earlier one alone. It waits for that one to
+// start and to fade, and their voices keep the playlist's order. Two songs may be sung together.
+spec fn may_follow(earlier: Slot, item: Item, start: Int) -> Bool {
+  voice_in = if item.kind is :song(marks) { start + marks.intro_end } else { start }
+  match earlier.item.kind {
+    :link => earlier.start <= start and end_of(earlier) <= voice_in
+    :song(marks) => earlier.start + marks.fade_start <= start
+      and if item.kind is :link { earlier.start + marks.outro_start <= voice_in }
+  }
+}
+
+// Whether the item at this position could have had this start and player, given those before it.
+spec fn is_allowed(slots: [Slot], j: Int, start: Int, player: Player) -> Bool {
+  require 0 <= j < slots.size
+
+  every i in 0..j {
+    may_follow(slots[i], slots[j].item, start)
+      and if slots[i].player == player { end_of(slots[i]) + slots[j].item.load <= start }
+  }
+}
+
+// Each item's start is allowed, and no earlier millisecond is, on any player. That leaves it just
+// one start, so every overlap is as long as it can be.
+pub spec fn starts_are_earliest(slots: [Slot]) -> Bool {
+  every j in 0..slots.size {
+    is_allowed(slots, j, slots[j].start, slots[j].player) and every sooner in 0..slots[j].start {
+      every player: Player { not is_allowed(slots, j, sooner, player) }
+    }
   }
 }
 

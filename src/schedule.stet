@@ -18,6 +18,7 @@ pub fn arrange(items: [Item]) -> List<Slot> {
   claim rules.players_have_time(result)
   claim rules.waits_its_turn(result)
   claim rules.has_no_needless_silence(result)
+  claim rules.starts_are_earliest(result)
 
   var desk = Desk {}
   for item in items { desk.place(item) }
@@ -37,6 +38,7 @@ type Desk {
   claim rules.players_have_time(@slots)
   claim rules.waits_its_turn(@slots)
   claim rules.has_no_needless_silence(@slots)
+  claim rules.starts_are_earliest(@slots)
 
   // The other fields hold the next item back for as long as any slot needs.
   claim every slot in @slots {
@@ -51,7 +53,15 @@ type Desk {
   }
 
   // And they hold it no longer than that.
-  claim is_reached(@slots, max(@held_until, max(@singing_until, @speech_until)))
+  claim @held_until == 0 or any slot in @slots {
+    @held_until == slot.start + if slot.item.kind is :song(marks) { marks.fade_start } else { 0 }
+  }
+  claim @singing_until == 0 or any slot in @slots {
+    slot.item.kind is :song(marks) and @singing_until == slot.start + marks.outro_start
+  }
+  claim @speech_until == 0 or any slot in @slots {
+    slot.item.kind is :link and @speech_until == slot.start + slot.item.length
+  }
   claim every player: Player {
     if @finishes[Int(player)] is some(finish) {
       any slot in @slots {
@@ -59,10 +69,6 @@ type Desk {
       }
     }
   }
-
-spec fn is_reached(slots: [Slot], time: Int) -> Bool {
-  time == 0 or any slot in slots { time <= slot.start + slot.item.length }
-}
 
 fn Desk.place(edit self, item: Item) {
   claim @slots.map(slot => slot.item) == (old @slots).map(slot => slot.item) + [item]
@@ -109,6 +115,14 @@ fn Desk.ready_at(self, player: Player, load: Ms) -> Time {
 // that has been idle longest for a later item, which may be slow to load.
 fn Desk.choose_player(self, start: Time, load: Ms) -> Player {
   claim @ready_at(result, load) <= start
+
+  // A tie goes to the earlier letter.
+  claim every other: Player {
+    if @ready_at(other, load) <= start {
+      @ready_at(other, load) < @ready_at(result, load)
+        or (@ready_at(other, load) == @ready_at(result, load) and Int(result) <= Int(other))
+    }
+  }
 
   Player.all
       .filter(player => @ready_at(player, load) <= start)

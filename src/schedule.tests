@@ -35,6 +35,10 @@ test "links never overlap, even with an instrumental between them" {
   expect plan([link(30), song(5, 5, 5, 0), link(10)]) == "A0 B25 A30"
 }
 
+test "a link waits for the outro of a song that has no singing" {
+  expect plan([song(100, 60, 60, 10), link(5)]) == "A0 B60"
+}
+
 test "an item waits for a player to finish and load" {
   expect plan([link(1, 9), link(1, 9), link(1, 9), link(1, 9), link(1, 9)]) == "A0 B1 C2 A10 B11"
 }
