@@ -8,9 +8,42 @@ pub type Ms = Int where 0 <= it < 100 * hour
 
 pub const expected: Str = "must be a time such as 2.5, 3:35 or 1:02:03.040, under 100 hours"
 
+// The milliseconds that a person means by [[H:]M:]S[.mmm], or none if the text isn't in that form.
+pub spec fn meaning(text: [u8]) -> Int? {
+  (clock, fraction) = text.cut('.')
+  ms = if fraction is some(digits) { try fraction_ms(digits) } else { 0 }
+  fields = clock.parts(':')
+  first = try fields[0].parse_digits(10)
+  match fields.size {
+    1 => first * 1000 + ms
+    2 => first * 60_000 + (try sixtieths(fields[1])) * 1000 + ms
+    3 => first * 3_600_000
+      + (try sixtieths(fields[1])) * 60_000
+      + (try sixtieths(fields[2])) * 1000
+      + ms
+    else => none
+  }
+}
+
+spec fn sixtieths(field: [u8]) -> Int? {
+  number = try field.parse_digits(10)
+  if field.size == 2 and number < 60 { number } else { none }
+}
+
+spec fn fraction_ms(digits: [u8]) -> Int? {
+  number = try digits.parse_digits(10)
+  match digits.size {
+    1 => number * 100
+    2 => number * 10
+    3 => number
+    else => none
+  }
+}
+
 // Returns a time such as 1:02:03.040.
 pub fn format(ms: Int) -> Text {
   require ms >= 0
+  claim meaning(result) == some(ms)
 
   minutes = ms / 60_000 % 60
   seconds = ms / 1000 % 60
@@ -20,6 +53,9 @@ pub fn format(ms: Int) -> Text {
 // Reads [[H:]M:]S[.mmm], as in 2.5, 3:35 or 1:02:03.040. Nothing is rounded, so a time that's finer
 // than a millisecond is refused.
 pub fn parse(text: Str) -> Ms? {
+  claim if result is some(ms) { meaning(text) == some(ms) }
+  claim if meaning(text) is some(ms) and ms < 360_000_000 { result is not none }
+
   (clock, fraction) = text.cut('.')
   var seconds = 0
   for index, field in clock.split(':').list() {
