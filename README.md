@@ -50,12 +50,14 @@ Each item starts as early as it can. A link waits for the fade, the singing and 
 - Each item starts at the first millisecond at which any player could take it, given the items before it, their fades, and that voices keep the playlist's order.
 - There's silence before an item only if no player could have had it ready sooner.
 
+**Proved of dead air:** the stretches that are found hold every silent millisecond before the last item, and no other. Once the night is saved, each gets a warning with its start and length, and the summary gives their total.
+
 **Proved of times** (src/timecode.stet): a time is read and printed exactly, to the millisecond, and every well-formed one under 100 hours is accepted.
 
 **Checked on every run:** the old reader decodes the cue files, and has to find the schedule's starts to the millisecond, with its players, lengths and file names. It's proved that a night is only saved after passing that check, and that the running order is made from the same schedule.
 
 **Only tested:**
-- Reading the playlist, printing tables, and reporting dead air.
+- Reading the playlist, and printing tables.
 - That the old reader accepts what the new writer writes.
 - All of the C. It runs in a sandbox, with no access to your files.
 - That the folder holds the checked files, and appears whole or not at all, whatever fails.

@@ -6,8 +6,7 @@ import ./cue_folder
 import ./legacy { Legacy }
 import ./playlist { Item }
 import ./playout
-import ./running_order
-import ./schedule { Slot }
+import ./running_order { DeadAir }
 import ./timecode
 import ./timeline
 
@@ -62,10 +61,23 @@ fn read_playlist(file: cli.File, default_load: timecode.Ms) -> List<Item> {
   }
 }
 
-fn warn_of_dead_air(slots: [Slot]) {
-  for gap in running_order.dead_air(slots) {
-    when = "{timecode.format(gap.length)} of dead air at {timecode.format(gap.start)}"
-    io.print_error("segue: warning: {when}, while item {gap.before + 1} loads")
+fn warning(gap: DeadAir) -> Text {
+  claim result.starts_with(
+    "segue: warning: {timecode.format(gap.length)} of dead air at {timecode.format(gap.start)},"
+  )
+
+  when = "{timecode.format(gap.length)} of dead air at {timecode.format(gap.start)}"
+  "segue: warning: {when}, while item {gap.before + 1} loads"
+}
+
+fn warn_of_dead_air(gaps: [DeadAir]) {
+  claim every gap in gaps { io.print_error(warning(gap)) called }
+  claim io.print_error.calls.size == gaps.size
+
+  for at, gap in gaps {
+    invariant every i in 0..at { io.print_error(warning(gaps[i])) called }
+
+    io.print_error(warning(gap))
   }
 }
 
@@ -84,8 +96,8 @@ fn write_night(file: cli.File, folder: cli.File, options: Write) {
     fail Failure { fault: :cant_write, message: "{folder.text()}: {e}" }
   }
 
-  warn_of_dead_air(night.slots)
-  print("Wrote {running_order.summary(night.slots)}. The old reader agrees.\n")
+  warn_of_dead_air(night.dead_air)
+  print("Wrote {running_order.summary(night.slots, night.dead_air)}. The old reader agrees.\n")
 }
 
 fn show_timeline(folder: cli.File) {
@@ -112,6 +124,11 @@ fn run(command: Command) {
 }
 
 fn main() -> u8 {
+  // Once a night is saved, each stretch of dead air in it gets a warning.
+  claim after cue_folder.save(_, night) returned _ {
+    every gap in night.dead_air { io.print_error(warning(gap)) called }
+  }
+
   options = cli.read<Options>("segue") catch e { return cli.report(e) }
   run(options.command) catch failure {
     return io.report(failure.fault.exit_code, "segue: {system.unquoted_line(failure.message)}")

@@ -94,6 +94,17 @@ test "--load sets the loading time, and dead air gets a warning" with scenarios 
   })
 }
 
+test "each stretch of dead air gets its own warning, and the summary adds them up" with scenarios {
+  with_tool(() => {
+    write_file("gaps.csv", header + "link,,a,1,,,,5\n".repeat(4) + "link,,a,1,,,,7.5\n")
+    expect run_command("write gaps.csv out") == CommandResult {
+      stdout: "Wrote 5 items in 0:00:10.500, with 0:00:05.500 of dead air. The old reader agrees.\n",
+      stderr: "segue: warning: 0:00:03.000 of dead air at 0:00:03.000, while item 4 loads\n"
+        + "segue: warning: 0:00:02.500 of dead air at 0:00:07.000, while item 5 loads\n",
+    }
+  })
+}
+
 test "write says what's wrong, and makes no folder" with scenarios {
   with_tool(() => {
     write_file("bad.csv", "{header}song,,a,10,11,,,\n")

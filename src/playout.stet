@@ -3,12 +3,13 @@ import ./cues
 import ./legacy { CueFile, Entry, Legacy }
 import ./playlist { Item }
 import ./rules
-import ./running_order
+import ./running_order { DeadAir }
 import ./schedule { Slot }
 
 // Only `prepare` makes one of these, so its files have been through the old reader.
 pub type Playout {
   pub readonly slots: List<Slot>,
+  pub readonly dead_air: List<DeadAir>,
   pub readonly cue_files: List<CueFile>,
   pub readonly running_order: Text,
 }
@@ -17,6 +18,7 @@ pub type Playout {
   claim rules.waits_its_turn(@slots)
   claim rules.has_no_needless_silence(@slots)
   claim rules.starts_are_earliest(@slots)
+  claim rules.is_dead_air_of(@dead_air, @slots)
 
 // The old reader didn't find what the new writer meant, so one of them has a bug.
 pub data Disagreement { detail: Text }
@@ -24,7 +26,10 @@ pub data Disagreement { detail: Text }
 pub fn prepare(items: [Item]) -> Playout {
   require not items.is_empty()
   claim if succeeds { result.slots.map(slot => slot.item) == items }
-  claim if succeeds { result.running_order == running_order.text(result.slots) }
+  claim if succeeds {
+    result.running_order == running_order.text(result.slots, result.dead_air)
+  }
+
   claim if succeeds {
     any Legacy.read_timeline(files) returned found {
       files == result.cue_files and rules.is_timeline_of(found, result.slots)
@@ -45,7 +50,8 @@ pub fn prepare(items: [Item]) -> Playout {
     if not agree(entries[at], slot) { fail Disagreement { detail: "item {at + 1} is different" } }
   }
 
-  Playout { running_order: running_order.text(slots), slots, cue_files }
+  dead_air = running_order.dead_air(slots)
+  Playout { running_order: running_order.text(slots, dead_air), slots, dead_air, cue_files }
 }
 
 fn agree(entry: Entry, slot: Slot) -> Bool {

@@ -3,6 +3,7 @@
 // end.
 import ./legacy { Entry, Player }
 import ./playlist { Item }
+import ./running_order { DeadAir }
 import ./schedule { Slot }
 
 spec fn end_of(slot: Slot) -> Int { slot.start + slot.item.length }
@@ -96,6 +97,31 @@ pub spec fn starts_are_earliest(slots: [Slot]) -> Bool {
       every player: Player { not is_allowed(slots, j, sooner, player) }
     }
   }
+}
+
+spec fn is_silent(slots: [Slot], now: Int) -> Bool {
+  every slot in slots { not (slot.start <= now < end_of(slot)) }
+}
+
+// The gaps hold every millisecond in which nothing plays, from the start of the stream until the
+// last item, and no other. They're in order and apart, and each ends as the item it names starts.
+pub spec fn is_dead_air_of(gaps: [DeadAir], slots: [Slot]) -> Bool {
+  (every slot in slots {
+    every now in 0..slot.start {
+      if is_silent(slots, now) {
+        any gap in gaps { gap.start <= now < gap.start + gap.length }
+      }
+    }
+  })
+    and (every gap in gaps {
+      gap.length > 0
+        and gap.before < slots.size
+        and gap.start + gap.length == slots[gap.before].start
+        and every now in gap.start..gap.start + gap.length { is_silent(slots, now) }
+    })
+    and every j in 0..gaps.size {
+      every i in 0..j { gaps[i].start + gaps[i].length < gaps[j].start }
+    }
 }
 
 // The old reader found exactly these slots.

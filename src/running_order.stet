@@ -1,5 +1,6 @@
 // The night as the presenters read it.
 import unicode
+import ./rules
 import ./schedule { Slot, Time }
 import ./timecode
 
@@ -7,8 +8,29 @@ import ./timecode
 pub data DeadAir { before: Size, start: Time, length: Time }
 
 pub fn dead_air(slots: [Slot]) -> List<DeadAir> {
+  proved require rules.waits_its_turn(slots)
+  claim rules.is_dead_air_of(result, slots)
+
   var gaps = List<DeadAir>(), sound_until: Time = 0
   for at, slot in slots {
+    invariant every i in 0..at { slots[i].start + slots[i].item.length <= sound_until }
+    invariant every now in 0..sound_until {
+      (any i in 0..at {
+        slots[i].start <= now < slots[i].start + slots[i].item.length
+      }) or any gap in gaps { gap.start <= now < gap.start + gap.length }
+    }
+
+    invariant every gap in gaps {
+      gap.length > 0
+        and gap.before < at
+        and gap.start + gap.length == slots[gap.before].start
+        and every i in 0..gap.before { slots[i].start + slots[i].item.length <= gap.start }
+    }
+
+    invariant every j in 0..gaps.size {
+      every i in 0..j { gaps[i].start + gaps[i].length < gaps[j].start }
+    }
+
     if slot.start > sound_until {
       gaps.push(DeadAir { before: at, start: sound_until, length: slot.start - sound_until })
     }
@@ -19,21 +41,26 @@ pub fn dead_air(slots: [Slot]) -> List<DeadAir> {
   gaps
 }
 
-pub fn summary(slots: [Slot]) -> Text {
+pub fn summary(slots: [Slot], gaps: [DeadAir]) -> Text {
+  spec total = gaps.sum(gap => gap.length)
+  claim result.ends_with(
+    if total == 0 { ", with no dead air" } else { ", with {timecode.format(total)} of dead air" }
+  )
+
   end = slots.map(slot => slot.end()).max() else 0
-  silence = dead_air(slots).sum(gap => gap.length)
+  silence = gaps.sum(gap => gap.length)
   ending = if silence == 0 { "no dead air" } else { "{timecode.format(silence)} of dead air" }
   "{slots.size.with_noun("item", "items")} in {timecode.format(end)}, with {ending}"
 }
 
-pub fn text(slots: [Slot]) -> Text {
-  gaps = Map.of(dead_air(slots), gap => (gap.before, gap))
+pub fn text(slots: [Slot], gaps: [DeadAir]) -> Text {
+  gap_before = Map.of(gaps, gap => (gap.before, gap))
   var rows: List<List<Text>> = [
     ["No.", "Start", "End", "Player", "Kind", "Voice in", "Voice out", "Title", "File"],
   ]
 
   for at, slot in slots {
-    if gaps.get(at) is some(gap) {
+    if gap_before.get(at) is some(gap) {
       rows.push(["", timecode.format(gap.start), timecode.format(slot.start), "", "DEAD AIR"])
     }
 
@@ -41,7 +68,7 @@ pub fn text(slots: [Slot]) -> Text {
   }
 
   columns = unicode.format_table(rows, [:right, :right, :right, :left, :left, :right, :right])
-  "Running order: {summary(slots)}\n\n{columns}"
+  "Running order: {summary(slots, gaps)}\n\n{columns}"
 }
 
 fn row(number: Int, slot: Slot) -> List<Text> {

@@ -9,7 +9,7 @@ test "the running order shows each item, and the dead air" {
     link(1000, load: 20_000),
   ])
 
-  expect text(slots) == """
+  expect text(slots, dead_air(slots)) == """
     Running order: 4 items in 0:01:56.001, with 0:00:05.001 of dead air
 
     No.        Start          End  Player  Kind         Voice in    Voice out  Title  File
@@ -30,12 +30,12 @@ test "a fade that outlasts the later items isn't dead air, and ends the night" {
     link(5, load: 20),
   ])
   expect slots[3].start > slots[2].end()
-  expect summary(slots) == "4 items in 0:00:00.100, with no dead air"
+  expect summary(slots, dead_air(slots)) == "4 items in 0:00:00.100, with no dead air"
 }
 
 test "a title can't add a line" {
   slots = schedule.arrange([Item { ..link(5), title: "a\n2  0:00:00.000\u{1b}[2J" }])
-  expect text(slots).lines().size == 4 and not text(slots).has(0x1b)
+  expect text(slots, []).lines().size == 4 and not text(slots, []).has(0x1b)
 }
 
 type Short = Int where 0 <= it <= 20
