@@ -22,7 +22,7 @@ Build it with `stet release -o out/segue`, which needs a C compiler. Keep the wh
 
 `write` makes a folder, which has to be new or empty. It holds the running order, and a cue file such as hour-01.cue for each hour in which an item starts. legacy/cues.h describes their format. `timeline` prints what the old reader finds in such a folder.
 
-The exit code is 1 for a mistake in the playlist or the cue files, 2 for a wrong option or input that can't be read, 3 if output can't be written, and 4 if the old reader disagrees with the new writer.
+The exit code is 1 for a mistake in the playlist or the cue files, 2 for a wrong option or input that can't be read, 3 if output can't be written, and 4 if the old reader disagrees with the new writer or the running order.
 
 ## The playlist
 It's a CSV file in UTF-8, with a row for each item in the order of play, as in [examples/night.csv](examples/night.csv). It needs all of these columns, and may have others.
@@ -54,11 +54,11 @@ Each item starts as early as it can. A link waits for the fade, the singing and 
 
 **Proved of times** (src/timecode.stet): a time is read and printed exactly, to the millisecond, and every well-formed one under 100 hours is accepted.
 
-**Checked on every run:** the old reader decodes the cue files, and has to find the schedule's starts to the millisecond, with its players, lengths and file names. It's proved that a night is only saved after passing that check, and that the running order is made from the same schedule.
+**Checked on every run:** the old reader decodes the cue files, and has to find the schedule's starts to the millisecond, with its players, lengths and file names. Then the running order is read back from its printed text. It has to have a row for each item that the old reader found, with the same start, end and player, and a row for each stretch of dead air. It's proved that a night is only saved after passing both checks.
 
 **Only tested:**
-- Reading the playlist, and printing tables.
-- That the old reader accepts what the new writer writes.
+- Reading the playlist, the running order's other columns, and what `timeline` prints.
+- That a good night passes the two checks.
 - All of the C. It runs in a sandbox, with no access to your files.
 - That the folder holds the checked files, and appears whole or not at all, whatever fails.
 

@@ -2,6 +2,7 @@
 import ./cues
 import ./legacy { CueFile, Entry, Legacy }
 import ./playlist { Item }
+import ./proofread
 import ./rules
 import ./running_order { DeadAir }
 import ./schedule { Slot }
@@ -19,8 +20,9 @@ pub type Playout {
   claim rules.has_no_needless_silence(@slots)
   claim rules.starts_are_earliest(@slots)
   claim rules.is_dead_air_of(@dead_air, @slots)
+  claim rules.lists_dead_air(@running_order, @dead_air)
 
-// The old reader didn't find what the new writer meant, so one of them has a bug.
+// The old reader didn't find what the new writer meant or printed, so one of them has a bug.
 pub data Disagreement { detail: Text }
 
 pub fn prepare(items: [Item]) -> Playout {
@@ -32,7 +34,9 @@ pub fn prepare(items: [Item]) -> Playout {
 
   claim if succeeds {
     any Legacy.read_timeline(files) returned found {
-      files == result.cue_files and rules.is_timeline_of(found, result.slots)
+      files == result.cue_files
+        and rules.is_timeline_of(found, result.slots)
+        and rules.lists_items(result.running_order, found)
     }
   }
 
@@ -51,7 +55,10 @@ pub fn prepare(items: [Item]) -> Playout {
   }
 
   dead_air = running_order.dead_air(slots)
-  Playout { running_order: running_order.text(slots, dead_air), slots, dead_air, cue_files }
+  printed = running_order.text(slots, dead_air)
+  proofread.check(printed, entries, dead_air) catch e { fail Disagreement { detail: e.detail } }
+
+  Playout { running_order: printed, slots, dead_air, cue_files }
 }
 
 fn agree(entry: Entry, slot: Slot) -> Bool {

@@ -23,3 +23,17 @@ test "a reader that differs in any way stops the night" {
   Legacy.read_timeline.answer_next(entries)
   expect two_links() fails Disagreement { .. }
 }
+
+// The claims would allow a check that refuses good nights.
+test "any night passes both checks, whatever its titles and file names" (
+  opener: Item,
+  others: List<Item>,
+) {
+  expect prepare([opener] + others) succeeds
+}
+
+test "a title or a file name that looks like a row doesn't stop the night" {
+  name = each("DEAD AIR", "2  0:00:00.000  0:00:00.001  A", "\u{85}\u{2028}\u{202e}")
+  item = Item { ..link(1, load: 9), title: "\n{name}\r\n", audio: name }
+  expect prepare([item, item, item, item]).dead_air == [DeadAir { before: 3, start: 3, length: 7 }]
+}

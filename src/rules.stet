@@ -5,6 +5,7 @@ import ./legacy { Entry, Player }
 import ./playlist { Item }
 import ./running_order { DeadAir }
 import ./schedule { Slot }
+import ./timecode
 
 spec fn end_of(slot: Slot) -> Int { slot.start + slot.item.length }
 
@@ -132,4 +133,49 @@ pub spec fn is_timeline_of(entries: [Entry], slots: [Slot]) -> Bool {
       and entries[i].length == slots[i].item.length
       and entries[i].audio == slots[i].item.audio.bytes
   }
+}
+
+// The running order has a row for each entry, in order, and for no other item.
+pub spec fn lists_items(text: [u8], entries: [Entry]) -> Bool {
+  rows = rows_of(text).filter(row => not is_dead_air_row(row))
+  text.parts('\n').last() == ""
+    and rows.size == entries.size
+    and every i in 0..rows.size { is_row_of_item(rows[i], i + 1, entries[i]) }
+}
+
+// The running order has a row for each gap, in order, and for no other dead air.
+pub spec fn lists_dead_air(text: [u8], gaps: [DeadAir]) -> Bool {
+  rows = rows_of(text).filter(row => is_dead_air_row(row))
+  rows.size == gaps.size and every i in 0..rows.size { is_row_of_gap(rows[i], gaps[i]) }
+}
+
+// The lines that follow the summary, a blank line and the headings.
+pub spec fn rows_of(text: [u8]) -> List<List<u8>> {
+  lines = text.parts('\n')
+  if lines.size < 4 { [] } else { lines[3..lines.size - 1] }
+}
+
+pub spec fn is_dead_air_row(row: [u8]) -> Bool {
+  words = row.word_list()
+  words.size > 2 and words[2] == "DEAD"
+}
+
+pub spec fn is_row_of_item(row: [u8], number: Int, entry: Entry) -> Bool {
+  words = row.word_list()
+  words.size >= 4
+    and words[0] == signed_decimal(number)
+    and timecode.meaning(words[1]) == some(entry.start)
+    and timecode.meaning(words[2]) == some(entry.start + entry.length)
+    and match entry.player {
+      :a => words[3] == "A"
+      :b => words[3] == "B"
+      :c => words[3] == "C"
+    }
+}
+
+pub spec fn is_row_of_gap(row: [u8], gap: DeadAir) -> Bool {
+  words = row.word_list()
+  words.size >= 2
+    and timecode.meaning(words[0]) == some(gap.start)
+    and timecode.meaning(words[1]) == some(gap.start + gap.length)
 }

@@ -50,6 +50,7 @@ def read_table(text):
 
 
 def check_rules(items, entries):
+    """Returns when each item's voice is heard."""
     voices, finishes = [], {}
     for item, (start, end, player, name) in zip(items, entries, strict=True):
         assert (name, end - start) == (item["file"], item["length"])
@@ -64,14 +65,32 @@ def check_rules(items, entries):
     for start, end, kind in sorted(voices):
         assert start >= heard_until["link"] and (kind == "song" or start >= heard_until["song"]), start
         heard_until[kind] = max(heard_until[kind], end)
+    return voices
 
 
-def count_silences(entries):
-    count, sound_until = 0, 0
-    for start, end, _, _ in entries:
-        count += start > sound_until
+def find_silences(entries):
+    silences, sound_until = [], 0
+    for number, (start, end, _, _) in enumerate(entries, 1):
+        if start > sound_until:
+            silences.append((sound_until, start, number))
         sound_until = max(sound_until, end)
-    return count
+    return silences
+
+
+def read_warning(line):
+    pattern = rf"segue: warning: ({TIME}) of dead air at ({TIME}), while item (\d+) loads"
+    length, start, number = re.fullmatch(pattern, line).groups()
+    return to_ms(start), to_ms(start) + to_ms(length), int(number)
+
+
+def read_dead_air(text):
+    rows = re.findall(rf"^ +({TIME}) +({TIME}) +DEAD AIR\n *(\d+) ", text, re.M)
+    return [(to_ms(start), to_ms(end), int(number)) for start, end, number in rows]
+
+
+def read_voices(text):
+    rows = re.findall(rf" (song|link) +({TIME}) +({TIME}) ", text)
+    return [(to_ms(start), to_ms(end), kind) for kind, start, end in rows]
 
 
 def run(*arguments):
@@ -87,5 +106,9 @@ entries = decode_cues()
 running_order = pathlib.Path("out/running-order.txt").read_text()
 assert read_table(running_order) == entries
 assert read_table(run("timeline", "out").stdout) == entries
-check_rules(items, entries)
-assert 0 < count_silences(entries) == len(warnings) == running_order.count("DEAD AIR")
+voices = check_rules(items, entries)
+assert read_voices(running_order) == voices
+
+silences = find_silences(entries)
+assert 0 < len(silences) == running_order.count("DEAD AIR")
+assert read_dead_air(running_order) == silences == [read_warning(line) for line in warnings]
