@@ -43,6 +43,8 @@ A time is written as `2.5` (seconds), `3:35` or `1:02:03.040`, and is under 100 
 Each item starts as early as it can. A link waits for the fade, the singing and any other link. A song waits for the fade, and comes in under a link so that the singing begins as the link ends, though it never starts before the link does. If no player is ready, the item waits. Any dead air gets a warning, and a line in the running order.
 
 ## What's proved, checked and tested
+**Proved of the playlist** (src/playlist_rules.stet): if it's accepted, it has each column once, and gives one item for each row that isn't blank, in order, with that row's kind, title, file, length, marks and loading time. A blank cell gives what the table above says. A row that describes an item is never the cause of a refusal.
+
 **Proved of the schedule,** for any items (src/rules.stet):
 - Speech never overlaps marked singing or another link.
 - An item starts no sooner than its loading time after every earlier item on its player has ended.
@@ -57,7 +59,7 @@ Each item starts as early as it can. A link waits for the fade, the singing and 
 **Checked on every run:** the old reader decodes the cue files, and has to find the schedule's starts to the millisecond, with its players, lengths and file names. Then the running order is read back from its printed text. It has to have a row for each item that the old reader found, with the same start, end and player, and a row for each stretch of dead air. It's proved that a night is only saved after passing both checks.
 
 **Only tested:**
-- Reading the playlist, the running order's other columns, and what `timeline` prints.
+- That a good playlist's headings and quoting are accepted, the wording of its mistakes, the running order's other columns, and what `timeline` prints.
 - That a good night passes the two checks.
 - All of the C. It runs in a sandbox, with no access to your files.
 - That the folder holds the checked files, and appears whole or not at all, whatever fails.

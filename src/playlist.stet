@@ -1,5 +1,6 @@
 // Reads the night's playlist, which is a CSV file with a row for each item.
 import csv
+import ./playlist_rules
 import ./timecode { Ms }
 
 // Each mark counts from the start of the song. It's sung from intro_end until outro_start.
@@ -34,6 +35,8 @@ const columns: List<Text> = [
 
 // Returns the items in order. One with a blank loading time gets `default_load`.
 pub fn parse(text: Str, default_load: Ms) -> List<Item> {
+  claim if succeeds { playlist_rules.is_playlist_of(result, text, default_load) }
+
   items = parse_rows(text, default_load) catch csv.ParseError(e) {
     fail Mistake { message: "line {e.line}: {e.kind.message()}" }
   }
@@ -43,14 +46,31 @@ pub fn parse(text: Str, default_load: Ms) -> List<Item> {
 }
 
 fn parse_rows(text: Str, default_load: Ms) -> List<Item> {
+  claim if succeeds { playlist_rules.is_playlist_of(result, text, default_load) }
+
+  spec table = csv.table_of(csv.without_bom(text, true), ',')
   var reader = csv.named_reader(text, ',')
+  spec headings = reader.names
+  spec rest = reader.remaining()
+  proof csv.table_splits_at_first_record(headings, csv.without_bom(text, true), ',')
   reader.rename_columns(name => name.trim().lower_ascii())
+  prove reader.remaining() == rest and reader.separator_byte() == ',' and not reader.is_exact()
+  prove reader.names == playlist_rules.names_in(headings)
   if columns.first_where(column => not reader.names.has(column)) is some(missing) {
     fail Mistake { message: "there's no column named {missing}" }
   }
 
   var items = List<Item>()
+  prove table.size > 0 and table[0] == headings and table[1..] == csv.table_of(rest, ',')
+  spec var done: List<List<List<u8>>> = []
   while reader.next() {
+    invariant reader.names == playlist_rules.names_in(table[0])
+    invariant reader.separator_byte() == ',' and not reader.is_exact()
+    invariant table[1..] == done + csv.table_of(reader.remaining(), ',')
+    invariant playlist_rules.are_items_of(items, reader.names, done, default_load)
+
+    spec done += [reader.row]
+
     // A spreadsheet saves an empty row as a line of commas.
     if not reader.row.all(value => value.is_blank()) {
       items.push(parse_item(reader, default_load))
@@ -61,6 +81,16 @@ fn parse_rows(text: Str, default_load: Ms) -> List<Item> {
 }
 
 fn parse_item(row: csv.Reader, default_load: Ms) -> Item {
+  proved require row.row.size == row.names.size
+  claim if succeeds {
+    playlist_rules.is_item_of(result, row.names, row.row, default_load)
+  }
+
+  // A row is only refused if it describes no item.
+  claim every item: Item {
+    if playlist_rules.is_item_of(item, row.names, row.row, default_load) { succeeds }
+  }
+
   audio = Audio.of(cell(row, "file"))
     else fail mistake(row, "file can't be blank or have control characters")
   length = time(row, "length") else fail mistake(row, "length can't be blank")
@@ -105,6 +135,8 @@ fn time(row: csv.Reader, column: Str) -> Ms? {
 }
 
 fn cell(row: csv.Reader, column: Str) -> Str {
+  claim result == playlist_rules.cell(row.names, row.row, column)
+
   text = row.get(column) else panic("the columns were checked before any row was read")
   text.trim()
 }

@@ -1,3 +1,5 @@
+import random
+
 const header: Str = "kind,title,file,length,intro_end,outro_start,fade_start,load\n"
 
 fn problem_with(text: Str) -> Text {
@@ -68,6 +70,43 @@ expect problem_with("{header}song,,a,10")
   == "line 2: a row has a different number of cells than the header"
 
 expect problem_with(header.replace("load", "load,Load") + "link,,a,1,,,,1,9") != "none"
+
+// Returns the item's cells, in the order of `columns`.
+fn cells_of(item: Item) -> List<Text> {
+  (kind, marks): (Text, List<Text>) = match item.kind {
+    :song(at) =>
+      ("song", [at.intro_end, at.outro_start, at.fade_start].map(ms => timecode.format(ms)))
+    :link => ("link", ["", "", ""])
+  }
+
+  start: List<Text> = [kind, item.title, item.audio, timecode.format(item.length)]
+  start + marks + [timecode.format(item.load)]
+}
+
+// The claims would allow a good file to be refused for its headings or its quoting.
+test "any playlist is accepted and reads back, with its columns in any order" (
+  first: Item,
+  others: List<Item>,
+  seed: u32,
+  line_ending: csv.LineEnding,
+) {
+  // Spaces around a cell are dropped, so these names have none.
+  items = ([first] + others).map(item => Item {
+    ..item,
+    title: "({item.title})",
+    audio: "({item.audio})",
+  })
+
+  var order = List.filled_by(columns.size, at => at), rng = random.new(seed)
+  rng.shuffle(edit order)
+
+  var writer = csv.Writer.for_programs(',', line_ending)
+  for row in [columns] + items.map(item => cells_of(item)) {
+    writer.write_row(order.map(at => row[at]))
+  }
+
+  expect parse(writer.take_text(), 2000) == items
+}
 
 test "a damaged playlist is read or refused, without a panic" (position: u8, byte: u8?) {
   var bytes = concat([header, "song,\"é\",a,1:03:35,0:12.5,3:20,3:25,4\nlink,Ann,b,14,,,,\n"])

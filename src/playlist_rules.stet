@@ -1,0 +1,83 @@
+// What a playlist says, as README.md describes it. It knows nothing of how the file is parsed.
+import csv
+import ./playlist { Item }
+import ./timecode
+
+// There's an item for each row that isn't blank, in order, and no other.
+pub spec fn is_playlist_of(items: [Item], text: [u8], default_load: Int) -> Bool {
+  table = csv.table_of(csv.without_bom(text, true), ',')
+  table.size > 0
+    and has_columns(names_in(table[0]))
+    and are_items_of(items, names_in(table[0]), table[1..], default_load)
+}
+
+pub spec fn names_in(headings: [List<u8>]) -> List<List<u8>> {
+  headings.map(heading => heading.trim().lower_ascii())
+}
+
+// A missing or repeated heading could lose a column's marks.
+spec fn has_columns(names: [List<u8>]) -> Bool {
+  has_one(names, "kind")
+    and has_one(names, "title")
+    and has_one(names, "file")
+    and has_one(names, "length")
+    and has_one(names, "intro_end")
+    and has_one(names, "outro_start")
+    and has_one(names, "fade_start")
+    and has_one(names, "load")
+}
+
+spec fn has_one(names: [List<u8>], column: [u8]) -> Bool {
+  names.has(column) and every j in 0..names.size {
+    every i in 0..j { names[i] != column or names[j] != column }
+  }
+}
+
+pub spec fn are_items_of(
+  items: [Item],
+  names: [List<u8>],
+  rows: [List<List<u8>>],
+  default_load: Int,
+) -> Bool {
+  filled = rows.filter(row => not is_blank(row))
+  items.size == filled.size
+    and every i in 0..items.size { is_item_of(items[i], names, filled[i], default_load) }
+}
+
+pub spec fn is_blank(row: [List<u8>]) -> Bool {
+  every cell in row {
+    every char in utf8_chars(cell) { is_blank_char(char) }
+  }
+}
+
+pub spec fn is_item_of(item: Item, names: [List<u8>], row: [List<u8>], default_load: Int) -> Bool {
+  kind = cell(names, row, "kind").lower_ascii()
+  intro_end = cell(names, row, "intro_end")
+  outro_start = cell(names, row, "outro_start")
+  fade_start = cell(names, row, "fade_start")
+
+  row.size == names.size
+    and item.title == cell(names, row, "title")
+    and item.audio == cell(names, row, "file")
+    and timecode.meaning(cell(names, row, "length")) == some(item.length)
+    and is_time(item.load, cell(names, row, "load"), default_load)
+    and match item.kind {
+      :song(marks) => kind == "song"
+        and is_time(marks.intro_end, intro_end, 0)
+        and is_time(marks.outro_start, outro_start, item.length)
+        and is_time(marks.fade_start, fade_start, item.length)
+      :link => kind == "link" and intro_end == "" and outro_start == "" and fade_start == ""
+    }
+}
+
+spec fn is_time(ms: Int, text: [u8], if_blank: Int) -> Bool {
+  if text == "" { ms == if_blank } else { timecode.meaning(text) == some(ms) }
+}
+
+pub spec fn cell(names: [List<u8>], row: [List<u8>], column: [u8]) -> [u8] {
+  if names.find_where(name => name == column) is some(at) and at < row.size {
+    row[at].trim()
+  } else {
+    []
+  }
+}
