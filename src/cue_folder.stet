@@ -8,6 +8,27 @@ import ./playout { Playout }
 // Makes the folder appear whole or not at all. One that has anything in it may be on air, so it's
 // never replaced.
 pub fn save(folder: Path, night: Playout) {
+  claim before file_trees.save_tree_with(target, settings, _) {
+    target == folder and not settings.replace_target
+  }
+
+  // The folder gets the running order and each cue file, and nothing else.
+  claim if succeeds {
+    add_file(name: "running-order.txt", contents: night.running_order.bytes) returned _
+  }
+
+  claim if succeeds {
+    every file in night.cue_files {
+      add_file(name: file.name, contents: file.contents) returned _
+    }
+  }
+
+  claim if succeeds {
+    file_trees.TreeWriter.add_file.calls.size == night.cue_files.size + 1
+  }
+
+  claim never uses files except [file_trees.save_tree_with, file_trees.TreeWriter.add_file]
+
   // The playout machine may run as another user, so the files aren't private.
   options = system.TreeOptions {
     max_total_bytes: Size.largest(),
@@ -17,9 +38,15 @@ pub fn save(folder: Path, night: Playout) {
   }
 
   file_trees.save_tree_with(folder, options, (edit tree) => {
-    for file in night.cue_files { tree.add_file(file.name, fill: add => add(file.contents)) }
-    tree.add_file("running-order.txt", fill: add => add(night.running_order))
+    for file in night.cue_files { add_file(edit tree, file.name, file.contents) }
+    add_file(edit tree, "running-order.txt", night.running_order)
   })
+}
+
+fn add_file(edit tree: file_trees.TreeWriter, name: Str, contents: [u8]) {
+  claim if succeeds { file_trees.TreeWriter.add_file(name: name) returned _ }
+
+  tree.add_file(name, fill: add => add(contents))
 }
 
 // Returns the cue files in the order of their hours.

@@ -5,6 +5,7 @@ import system
 import ./cue_folder
 import ./legacy { Legacy }
 import ./playlist { Item }
+import ./playlist_rules
 import ./playout
 import ./running_order { DeadAir }
 import ./timecode
@@ -13,6 +14,20 @@ import ./timeline
 // The only thing that's ever written is a night that the old reader has verified.
 claim before cue_folder.save(_, night) {
   any playout.prepare(_) returned verified { verified == night }
+}
+
+// It's the night in the playlist that the command names, with that command's loading time, and it
+// goes in the folder that the command names.
+claim before cue_folder.save(target, night) {
+  any cli.read<Options>(_, _, _, _, _) returned options {
+    options.command is :write(file, folder, write)
+      and target == folder.path()
+      and timecode.meaning(write.load) is some(default_load)
+      and any io.read_text(source, _) returned text {
+        source == file.path()
+          and playlist_rules.is_playlist_of(night.slots.map(slot => slot.item), text, default_load)
+      }
+  }
 }
 
 claim never uses files except [files.read, cue_folder.save]
@@ -82,6 +97,14 @@ fn warn_of_dead_air(gaps: [DeadAir]) {
 }
 
 fn write_night(file: cli.File, folder: cli.File, options: Write) {
+  // It only reports success once the night is saved, and then gives that night's summary.
+  claim if succeeds { print returned _ }
+  claim before print(report) {
+    any cue_folder.save(_, saved) returned _ {
+      report.starts_with("Wrote {running_order.summary(saved.slots, saved.dead_air)}.")
+    }
+  }
+
   default_load = timecode.parse(options.load)
     else fail Failure { fault: :bad_option, message: "--load {timecode.expected}" }
 
