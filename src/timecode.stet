@@ -47,7 +47,31 @@ pub fn format(ms: Int) -> Text {
 
   minutes = ms / 60_000 % 60
   seconds = ms / 1000 % 60
-  "{ms / hour}:{minutes.zero_pad(2)}:{seconds.zero_pad(2)}.{(ms % 1000).zero_pad(3)}"
+  fraction = ms % 1000
+
+  // Each item has six times to print or check, and `zero_pad` would allocate for every field.
+  var text = ""
+  text.reserve(16)
+  text.add_int(ms / hour)
+  add_two_digits(edit text, ':', minutes)
+  add_two_digits(edit text, ':', seconds)
+  add_two_digits(edit text, '.', fraction / 10)
+  text.push(digit(fraction % 10))
+  text
+}
+
+fn add_two_digits(edit text: Text, separator: Ascii, number: Int) {
+  require 0 <= number < 100
+
+  text.push(separator)
+  text.push(digit(number / 10))
+  text.push(digit(number % 10))
+}
+
+fn digit(number: Int) -> Ascii {
+  require 0 <= number < 10
+
+  u8(number) + '0'
 }
 
 // Reads [[H:]M:]S[.mmm], as in 2.5, 3:35 or 1:02:03.040. Nothing is rounded, so a time that's finer
