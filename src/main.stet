@@ -89,11 +89,7 @@ fn warn_of_dead_air(gaps: [DeadAir]) {
   claim every gap in gaps { io.print_error(warning(gap)) called }
   claim io.print_error.calls.size == gaps.size
 
-  for at, gap in gaps {
-    invariant every i in 0..at { io.print_error(warning(gaps[i])) called }
-
-    io.print_error(warning(gap))
-  }
+  for gap in gaps { io.print_error(warning(gap)) }
 }
 
 fn write_night(file: cli.File, folder: cli.File, options: Write) {

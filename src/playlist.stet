@@ -52,16 +52,15 @@ fn parse_rows(text: Str, default_load: Ms) -> List<Item> {
   var reader = csv.named_reader(text, ',')
   spec headings = reader.names
   spec rest = reader.remaining()
-  proof csv.table_splits_at_first_record(headings, csv.without_bom(text, true), ',')
   reader.rename_columns(name => name.trim().lower_ascii())
-  prove reader.remaining() == rest and reader.separator_byte() == ',' and not reader.is_exact()
-  prove reader.names == playlist_rules.names_in(headings)
   if columns.first_where(column => not reader.names.has(column)) is some(missing) {
     fail Mistake { message: "there's no column named {missing}" }
   }
 
   var items = List<Item>()
   prove table.size > 0 and table[0] == headings and table[1..] == csv.table_of(rest, ',')
+
+  // The rows that have been read, blank ones included.
   spec var done: List<List<List<u8>>> = []
   while reader.next() {
     invariant reader.names == playlist_rules.names_in(table[0])

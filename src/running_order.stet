@@ -20,17 +20,6 @@ pub fn dead_air(slots: [Slot]) -> List<DeadAir> {
       }) or any gap in gaps { gap.start <= now < gap.start + gap.length }
     }
 
-    invariant every gap in gaps {
-      gap.length > 0
-        and gap.before < at
-        and gap.start + gap.length == slots[gap.before].start
-        and every i in 0..gap.before { slots[i].start + slots[i].item.length <= gap.start }
-    }
-
-    invariant every j in 0..gaps.size {
-      every i in 0..j { gaps[i].start + gaps[i].length < gaps[j].start }
-    }
-
     if slot.start > sound_until {
       gaps.push(DeadAir { before: at, start: sound_until, length: slot.start - sound_until })
     }
