@@ -58,6 +58,8 @@ table Fault    | exit_code: u8 {
 data Failure { fault: Fault, message: Text }
 
 fn print(text: Str) {
+  claim if succeeds { io.printed() == text }
+
   io.write_stdout(text) catch e {
     fail Failure { fault: :cant_write, message: "the output is incomplete: {e.unquoted()}" }
   }
