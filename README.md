@@ -43,25 +43,35 @@ A time is written as `2.5` (seconds), `3:35` or `1:02:03.040`, and is under 100 
 Each item starts as early as it can. A link waits for the fade, the singing and any other link. A song waits for the fade, and comes in under a link so that the singing begins as the link ends, though it never starts before the link does. If no player is ready, the item waits. Any dead air gets a warning, and a line in the running order.
 
 ## What's proved, checked and tested
-**Proved of the playlist** (src/playlist_rules.stet): if it's accepted, it has each column once, and gives one item for each row that isn't blank, in order, with that row's kind, title, file, length, marks and loading time. A blank cell gives what the table above says. A row that describes an item is never the cause of a refusal.
+**Proved of the playlist** (src/playlist_rules.stet, src/timecode.stet):
+- If it's accepted, it has each column once, and there's one item for each row that isn't blank, in order. The item has that row's kind, title, file, length, marks and loading time, and a blank cell gives what the table above says.
+- A row that describes an item isn't refused.
+- Times are read and printed exactly, to the millisecond.
 
 **Proved of the schedule,** for any items (src/rules.stet):
 - Speech never overlaps marked singing or another link.
 - An item starts no sooner than its loading time after every earlier item on its player has ended.
 - Every item is scheduled once, in order, and none starts before an earlier song's fade.
-- Each item starts at the first millisecond at which any player could take it, given the items before it, their fades, and that voices keep the playlist's order.
+- Each item starts at the first millisecond at which any player could take it, given the items before it, their fades, and that voices keep the playlist's order. That doesn't make it the shortest possible night, since no item gives way to a later one.
 - There's silence before an item only if no player could have had it ready sooner.
+- The dead air that's found is every millisecond before the last item in which nothing plays, and no other.
 
-**Proved of dead air:** the stretches that are found hold every silent millisecond before the last item, and no other. Once the night is saved, each gets a warning with its start and length, and the summary gives their total.
+**Checked on every run** (src/playout.stet, src/proofread.stet):
+- The old reader decodes the cue files, and has to find the schedule's starts to the millisecond, with its players, lengths and file names.
+- The running order is read back from its printed text. It has to have a row for each item that the old reader found, with the same start, end and player, a row for each stretch of dead air, and no other rows.
 
-**Proved of times** (src/timecode.stet): a time is read and printed exactly, to the millisecond, and every well-formed one under 100 hours is accepted.
+**Proved of `write`** (src/main.stet, src/cue_folder.stet):
+- A night is only saved after passing both checks. It's the night in the playlist that you named, with your `--load`, and it goes to the folder that you named.
+- That folder is given each of the night's files, and no other.
+- Once it's saved, each stretch of dead air gets a warning with its start and length, unless the run is cut short first. The report only comes after the save, and has the total of dead air.
 
-**Checked on every run:** the old reader decodes the cue files, and has to find the schedule's starts to the millisecond, with its players, lengths and file names. Then the running order is read back from its printed text. It has to have a row for each item that the old reader found, with the same start, end and player, and a row for each stretch of dead air. It's proved that a night is only saved after passing both checks.
+The proofs take Stet's own libraries on trust, including how a CSV file splits into cells. They go by your marks and lengths, since the audio is never opened.
 
 **Only tested:**
-- That a good playlist's headings and quoting are accepted, the wording of its mistakes, the running order's other columns, and what `timeline` prints.
-- That a good night passes the two checks.
+- That a good playlist's headings and quoting are accepted, and that a good night passes the two checks.
+- The running order's other columns, the summary's count and length, the wording of mistakes, and what `timeline` prints.
+- That each cue is in the file for its hour. The old reader doesn't look at the files' names.
 - All of the C. It runs in a sandbox, with no access to your files.
-- That the folder holds the checked files, and appears whole or not at all, whatever fails.
+- That the checked bytes reach the disk, and that the folder appears whole or not at all, whatever fails.
 
 A million items take about 2.5 seconds and 900 MB.
