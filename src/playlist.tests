@@ -41,6 +41,18 @@ test "a spreadsheet's file is read, with its columns in any order" {
     == [Item { kind: :link, title: "Ann", audio: "a", length: 5000, load: 1000 }]
 }
 
+test "a blank row is skipped, whatever its width, and even above the headings" {
+  blank = each("  \n", ",,,\n", ",,,,,,,\n", ",,,,,,,,,,\n")
+  row = "link,Ann,a,5,,,,\n"
+  text = each("{blank}{header}{row}", "{header}{blank}{row}", "{header}{row}{blank}")
+  expect parse(text, 2000) == parse("{header}{row}", 2000)
+}
+
+test "other columns may share a heading" {
+  expect parse("Notes,notes,{header}retake,too quiet,link,Ann,a,5,,,,\n", 2000)
+    == [Item { kind: :link, title: "Ann", audio: "a", length: 5000, load: 2000 }]
+}
+
 test "a mistake in a row is reported with its line" {
   (row, problem) = each(
     ("advert,,a,10,,,,", "kind must be song or link"),
