@@ -37,6 +37,11 @@ const columns: List<Text> = [
 pub fn parse(text: Str, default_load: Ms) -> List<Item> {
   claim if succeeds { playlist_rules.is_playlist_of(result, text, default_load) }
 
+  // A file is only refused if it isn't a playlist.
+  claim every playlist: List<Item> {
+    if playlist_rules.is_playlist_of(playlist, text, default_load) { succeeds }
+  }
+
   items = parse_rows(text, default_load) catch csv.ParseError(e) {
     fail Mistake { message: "line {e.line}: {e.kind.message()}" }
   }

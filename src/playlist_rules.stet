@@ -3,12 +3,21 @@ import csv
 import ./playlist { Item }
 import ./timecode
 
-// There's an item for each row that isn't blank, in order, and no other.
+// The first row that isn't blank has the headings. There's an item for each later one, in order,
+// and no other.
 pub spec fn is_playlist_of(items: [Item], text: [u8], default_load: Int) -> Bool {
-  table = csv.table_of(csv.without_bom(text, true), ',')
-  table.size > 0
-    and has_columns(names_in(table[0]))
-    and are_items_of(items, names_in(table[0]), table[1..], default_load)
+  rows = filled_rows(csv.without_bom(text, true))
+  is_csv(csv.without_bom(text, true))
+    and rows.size > 1
+    and has_columns(names_in(rows[0]))
+    and are_items_of(items, names_in(rows[0]), rows[1..], default_load)
+}
+
+// Its quotes and line endings are well formed.
+pub spec fn is_csv(text: [u8]) -> Bool { csv.is_table(text, ',', Size.largest()) }
+
+pub spec fn filled_rows(text: [u8]) -> List<List<List<u8>>> {
+  csv.table_of(text, ',').filter(row => not is_blank(row))
 }
 
 pub spec fn names_in(headings: [List<u8>]) -> List<List<u8>> {
@@ -16,7 +25,7 @@ pub spec fn names_in(headings: [List<u8>]) -> List<List<u8>> {
 }
 
 // A missing or repeated heading could lose a column's marks.
-spec fn has_columns(names: [List<u8>]) -> Bool {
+pub spec fn has_columns(names: [List<u8>]) -> Bool {
   has_one(names, "kind")
     and has_one(names, "title")
     and has_one(names, "file")
@@ -27,7 +36,7 @@ spec fn has_columns(names: [List<u8>]) -> Bool {
     and has_one(names, "load")
 }
 
-spec fn has_one(names: [List<u8>], column: [u8]) -> Bool {
+pub spec fn has_one(names: [List<u8>], column: [u8]) -> Bool {
   names.has(column) and every j in 0..names.size {
     every i in 0..j { names[i] != column or names[j] != column }
   }
@@ -39,9 +48,8 @@ pub spec fn are_items_of(
   rows: [List<List<u8>>],
   default_load: Int,
 ) -> Bool {
-  filled = rows.filter(row => not is_blank(row))
-  items.size == filled.size
-    and every i in 0..items.size { is_item_of(items[i], names, filled[i], default_load) }
+  items.size == rows.size
+    and every i in 0..items.size { is_item_of(items[i], names, rows[i], default_load) }
 }
 
 pub spec fn is_blank(row: [List<u8>]) -> Bool {
