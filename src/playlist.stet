@@ -33,6 +33,9 @@ const columns: List<Text> = [
   "kind", "title", "file", "length", "intro_end", "outro_start", "fade_start", "load",
 ]
 
+// A row of the playlist, with the names of its columns.
+type Row { names: [Text], cells: [Text], line: Size }
+
 // Returns the items in order. One with a blank loading time gets `default_load`.
 pub fn parse(text: Str, default_load: Ms) -> List<Item> {
   claim if succeeds { playlist_rules.is_playlist_of(result, text, default_load) }
@@ -42,57 +45,96 @@ pub fn parse(text: Str, default_load: Ms) -> List<Item> {
     if playlist_rules.is_playlist_of(playlist, text, default_load) { succeeds }
   }
 
-  items = parse_rows(text, default_load) catch csv.ParseError(e) {
-    fail Mistake { message: "line {e.line}: {e.kind.message()}" }
+  spec rows = playlist_rules.filled_rows(csv.without_bom(text, true))
+  var reader = csv.reader(text, ',')
+  names = column_names(if next_filled_row(edit reader) { reader.row } else { [] })
+
+  var items = List<Item>()
+  while next_filled_row(edit reader) {
+    invariant is_usable(reader)
+    invariant playlist_rules.is_csv(reader.remaining())
+      == playlist_rules.is_csv(csv.without_bom(text, true))
+    invariant items.size < rows.size
+    invariant rows[items.size + 1..] == playlist_rules.filled_rows(reader.remaining())
+    invariant every i in 0..items.size {
+      playlist_rules.is_item_of(items[i], names, rows[i + 1], default_load)
+    }
+
+    items.push(parse_item(Row { names, cells: reader.row, line: reader.line }, default_load))
   }
 
   if items.is_empty() { fail Mistake { message: "there are no items" } }
   items
 }
 
-fn parse_rows(text: Str, default_load: Ms) -> List<Item> {
-  claim if succeeds { playlist_rules.is_playlist_of(result, text, default_load) }
-
-  spec table = csv.table_of(csv.without_bom(text, true), ',')
-  var reader = csv.named_reader(text, ',')
-  spec headings = reader.names
-  spec rest = reader.remaining()
-  reader.rename_columns(name => name.trim().lower_ascii())
-  if columns.first_where(column => not reader.names.has(column)) is some(missing) {
-    fail Mistake { message: "there's no column named {missing}" }
-  }
-
-  var items = List<Item>()
-  prove table.size > 0 and table[0] == headings and table[1..] == csv.table_of(rest, ',')
-
-  // The rows that have been read, blank ones included.
-  spec var done: List<List<List<u8>>> = []
-  while reader.next() {
-    invariant reader.names == playlist_rules.names_in(table[0])
-    invariant reader.separator_byte() == ',' and not reader.is_exact()
-    invariant table[1..] == done + csv.table_of(reader.remaining(), ',')
-    invariant playlist_rules.are_items_of(items, reader.names, done, default_load)
-
-    spec done += [reader.row]
-
-    // A spreadsheet saves an empty row as a line of commas.
-    if not reader.row.all(value => value.is_blank()) {
-      items.push(parse_item(reader, default_load))
-    }
-  }
-
-  items
+spec fn is_usable(reader: csv.Reader) -> Bool {
+  reader.separator_byte() == ','
+    and not reader.is_exact()
+    and not reader.has_failed()
+    and reader.names.size == 0
+    and reader.max_cells == Size.largest()
 }
 
-fn parse_item(row: csv.Reader, default_load: Ms) -> Item {
-  proved require row.row.size == row.names.size
+// Returns false if only blank rows are left. A spreadsheet saves one as a line of commas.
+fn next_filled_row(edit reader: csv.Reader) -> Bool {
+  proved require is_usable(reader)
+  spec rows = playlist_rules.filled_rows((old reader).remaining())
+  spec is_csv = playlist_rules.is_csv((old reader).remaining())
+  claim if is_csv { succeeds }
   claim if succeeds {
-    playlist_rules.is_item_of(result, row.names, row.row, default_load)
+    is_usable(reader) and playlist_rules.is_csv(reader.remaining()) == is_csv
+  }
+
+  claim if succeeds and result {
+    rows == [reader.row] + playlist_rules.filled_rows(reader.remaining())
+  }
+
+  claim if succeeds and not result { rows.size == 0 and is_csv }
+
+  loop {
+    invariant is_usable(reader) and playlist_rules.is_csv(reader.remaining()) == is_csv
+    invariant playlist_rules.filled_rows(reader.remaining()) == rows
+
+    has_row = reader.next() catch e {
+      fail Mistake { message: "line {e.line}: {e.kind.message()}" }
+    }
+
+    if not has_row { return false }
+    if not reader.row.all(value => value.is_blank()) { return true }
+  }
+}
+
+fn column_names(headings: [Text]) -> List<Text> {
+  claim succeeds == playlist_rules.has_columns(playlist_rules.names_in(headings))
+  claim if succeeds { result == playlist_rules.names_in(headings) }
+
+  names = headings.map(heading => heading.trim().lower_ascii())
+  for column in columns { check_column(names, column) }
+  names
+}
+
+fn check_column(names: [Text], column: Str) {
+  claim succeeds == playlist_rules.has_one(names, column)
+
+  first = names.find_where(name => name == column)
+    else fail Mistake { message: "there's no column named {column}" }
+  if names.find_last_where(name => name == column) != first {
+    fail Mistake { message: "two columns are named {column}" }
+  }
+}
+
+fn parse_item(row: Row, default_load: Ms) -> Item {
+  claim if succeeds {
+    playlist_rules.is_item_of(result, row.names, row.cells, default_load)
   }
 
   // A row is only refused if it describes no item.
   claim every item: Item {
-    if playlist_rules.is_item_of(item, row.names, row.row, default_load) { succeeds }
+    if playlist_rules.is_item_of(item, row.names, row.cells, default_load) { succeeds }
+  }
+
+  if row.cells.size != row.names.size {
+    fail mistake(row, "a row has a different number of cells than the header")
   }
 
   audio = Audio.of(cell(row, "file"))
@@ -116,7 +158,7 @@ fn parse_item(row: csv.Reader, default_load: Ms) -> Item {
 }
 
 // A blank mark takes the value that allows no overlap.
-fn parse_marks(row: csv.Reader, length: Ms) -> Marks {
+fn parse_marks(row: Row, length: Ms) -> Marks {
   intro_end = mark(row, "intro_end", length) else 0
   outro_start = mark(row, "outro_start", length) else length
   fade_start = mark(row, "fade_start", length) else length
@@ -124,27 +166,26 @@ fn parse_marks(row: csv.Reader, length: Ms) -> Marks {
   Marks { intro_end, outro_start, fade_start }
 }
 
-fn mark(row: csv.Reader, column: Str, length: Ms) -> Ms? {
+fn mark(row: Row, column: Str, length: Ms) -> Ms? {
   at = try time(row, column)
   if at > length { fail mistake(row, "{column} is past the end of the song") }
   at
 }
 
 // Returns none if the cell is blank.
-fn time(row: csv.Reader, column: Str) -> Ms? {
+fn time(row: Row, column: Str) -> Ms? {
   text = cell(row, column)
   if text.is_empty() { return none }
   ms = timecode.parse(text) else fail mistake(row, "{column} {timecode.expected}")
   ms
 }
 
-fn cell(row: csv.Reader, column: Str) -> Str {
-  claim result == playlist_rules.cell(row.names, row.row, column)
+fn cell(row: Row, column: Str) -> Str {
+  claim result == playlist_rules.cell(row.names, row.cells, column)
 
-  text = row.get(column) else panic("the columns were checked before any row was read")
-  text.trim()
+  at = row.names.find_where(name => name == column)
+    else panic("the columns were checked before any row was read")
+  row.cells[at].trim()
 }
 
-fn mistake(row: csv.Reader, problem: Str) -> Mistake {
-  Mistake { message: "line {row.line}: {problem}" }
-}
+fn mistake(row: Row, problem: Str) -> Mistake { Mistake { message: "line {row.line}: {problem}" } }

@@ -81,7 +81,8 @@ expect problem_with(header.replace("load", "laod")) == "there's no column named 
 expect problem_with("{header}song,,a,10")
   == "line 2: a row has a different number of cells than the header"
 
-expect problem_with(header.replace("load", "load,Load") + "link,,a,1,,,,1,9") != "none"
+expect problem_with(header.replace("load", "load,Load") + "link,,a,1,,,,1,9")
+  == "two columns are named load"
 
 // Returns the item's cells, in the order of `columns`.
 fn cells_of(item: Item) -> List<Text> {
@@ -95,7 +96,7 @@ fn cells_of(item: Item) -> List<Text> {
   start + marks + [timecode.format(item.load)]
 }
 
-// The claims would allow a good file to be refused for its headings or its quoting.
+// The claims take the library's word for how a file splits into cells.
 test "any playlist is accepted and reads back, with its columns in any order" (
   first: Item,
   others: List<Item>,
