@@ -53,6 +53,23 @@ test "other columns may share a heading" {
     == [Item { kind: :link, title: "Ann", audio: "a", length: 5000, load: 2000 }]
 }
 
+test "any kind of space around a cell or a heading is dropped" {
+  space = each("\t", "\u{a0}", "\u{202f}", "\u{3000}")
+  text = "{header}song,Tide,a b.flac,10,1,,,\n"
+  column = each(0..columns.size)
+  for at in 0..2 {
+    var rows = csv.rows(text, ',')
+    rows[at][column] = "{space}{rows[at][column]}{space}"
+    expect parse(rows.map(row => row.join(",")).join("\n"), 2000) == parse(text, 2000)
+  }
+}
+
+test "a file's name doesn't keep a no-break space, and can't be just that" {
+  expect parse("{header}link,,a.wav\u{a0},5,,,,", 2000)[0].audio == "a.wav"
+  expect problem_with("{header}link,,\u{a0},5,,,,")
+    == "line 2: file can't be blank or have control characters"
+}
+
 test "a mistake in a row is reported with its line" {
   (row, problem) = each(
     ("advert,,a,10,,,,", "kind must be song or link"),
