@@ -1,5 +1,6 @@
 // Reads the night's playlist, which is a CSV file with a row for each item.
 import csv
+import unicode
 import ./playlist_rules
 import ./timecode { Ms }
 
@@ -108,9 +109,15 @@ fn column_names(headings: [Text]) -> List<Text> {
   claim succeeds == playlist_rules.has_columns(playlist_rules.names_in(headings))
   claim if succeeds { result == playlist_rules.names_in(headings) }
 
-  names = headings.map(heading => heading.trim().lower_ascii())
+  names = headings.map(heading => name_of(heading))
   for column in columns { check_column(names, column) }
   names
+}
+
+fn name_of(heading: Str) -> Text {
+  claim result == playlist_rules.trimmed(heading).lower_ascii()
+
+  unicode.trim(heading).lower_ascii()
 }
 
 fn check_column(names: [Text], column: Str) {
@@ -185,7 +192,7 @@ fn cell(row: Row, column: Str) -> Str {
 
   at = row.names.find_where(name => name == column)
     else panic("the columns were checked before any row was read")
-  row.cells[at].trim()
+  unicode.trim(row.cells[at])
 }
 
 fn mistake(row: Row, problem: Str) -> Mistake { Mistake { message: "line {row.line}: {problem}" } }

@@ -1,5 +1,6 @@
 // What a playlist says, as README.md describes it. It knows nothing of how the file is parsed.
 import csv
+import unicode
 import ./playlist { Item }
 import ./timecode
 
@@ -21,7 +22,7 @@ pub spec fn filled_rows(text: [u8]) -> List<List<List<u8>>> {
 }
 
 pub spec fn names_in(headings: [List<u8>]) -> List<List<u8>> {
-  headings.map(heading => heading.trim().lower_ascii())
+  headings.map(heading => trimmed(heading).lower_ascii())
 }
 
 // A missing or repeated heading could lose a column's marks.
@@ -84,8 +85,18 @@ spec fn is_time(ms: Int, text: [u8], if_blank: Int) -> Bool {
 
 pub spec fn cell(names: [List<u8>], row: [List<u8>], column: [u8]) -> [u8] {
   if names.find_where(name => name == column) is some(at) and at < row.size {
-    row[at].trim()
+    trimmed(row[at])
   } else {
     []
+  }
+}
+
+// The cell without any of Unicode's spaces at either end. A real cell is always text that fits in
+// memory, but a proof's needn't be.
+pub spec fn trimmed(cell: [u8]) -> [u8] {
+  if cell.size <= Size.max_items() and cell.utf8() is some(text) {
+    unicode.trim(text).bytes
+  } else {
+    cell
   }
 }
