@@ -86,6 +86,17 @@ test "a mistake in a row is reported with its line" {
   expect problem_with("{header}link,,a,1,,,,\n{row}\n") == "line 3: {problem}"
 }
 
+test "a quote that's closed on a later line doesn't swallow the rows between" {
+  rows = "song,\"Heroes,a.flac,3:00,,,,\nlink,Ann,ann.wav,5,,,,\nsong,Blue 12\",b.flac,7:00,,,,\n"
+  expect problem_with("{header}{rows}")
+    == "line 2: a cell has whole rows in it, so look for a stray quote"
+}
+
+test "a cell may still have commas and line breaks" {
+  note = "\"Retake, if you can,\nsince it's quiet\""
+  expect parse("notes,{header}{note},link,\"a,b,c,d,e,f,g,h,i,j\",a,5,,,,\n", 2000).size == 1
+}
+
 test "a time that can't be read isn't taken as blank" {
   expect problem_with("{header}song,,a,10,soon,,,") == "line 2: intro_end {timecode.expected}"
   expect problem_with("{header}song,,a,10,,,,-1") == "line 2: load {timecode.expected}"
