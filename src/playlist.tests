@@ -155,3 +155,14 @@ test "a damaged playlist is read or refused, without a panic" (position: u8, byt
   if byte is some(new) { bytes[at] = new } else { bytes.truncate(at) }
   _ = problem_with(bytes.utf8_lossy())
 }
+
+test "no two stray quotes can lose an item, wherever they are" {
+  text = "{header.trim()},notes\nsong,Tide,a,9,1,,,,\n\nlink,,b,5,,,,2,ok\nlink,Ann,c,5,,,,,\n"
+  for second in 0..=text.size {
+    for first in 0..=second {
+      damaged = "{text[..first]}\"{text[first..second]}\"{text[second..]}"
+      items = parse(damaged, 2000) catch _ { continue }
+      expect items.map(item => item.audio).join("") == "abc"
+    }
+  }
+}
