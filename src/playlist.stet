@@ -48,7 +48,9 @@ pub fn parse(text: Str, default_load: Ms) -> List<Item> {
 
   spec rows = playlist_rules.filled_rows(csv.without_bom(text, true))
   var reader = csv.reader(text, ',')
-  names = column_names(if next_filled_row(edit reader) { reader.row } else { [] })
+  headings: List<Text> = if next_filled_row(edit reader) { reader.row } else { [] }
+  check_quotes(headings, reader.line)
+  names = column_names(headings)
 
   var items = List<Item>()
   while next_filled_row(edit reader) {
@@ -105,6 +107,15 @@ fn next_filled_row(edit reader: csv.Reader) -> Bool {
   }
 }
 
+// A stray quote takes everything up to the next one into its cell, and that can be well-formed CSV.
+fn check_quotes(cells: [Text], line: Size) {
+  claim succeeds == playlist_rules.hides_no_rows(cells)
+
+  if cells.any(text => text.has('\n') and text.bytes.count(byte => byte == ',') >= cells.size - 1) {
+    fail Mistake { message: "line {line}: a cell has whole rows in it, so look for a stray quote" }
+  }
+}
+
 fn column_names(headings: [Text]) -> List<Text> {
   claim succeeds == playlist_rules.has_columns(playlist_rules.names_in(headings))
   claim if succeeds { result == playlist_rules.names_in(headings) }
@@ -143,6 +154,8 @@ fn parse_item(row: Row, default_load: Ms) -> Item {
   if row.cells.size != row.names.size {
     fail mistake(row, "a row has a different number of cells than the header")
   }
+
+  check_quotes(row.cells, row.line)
 
   audio = Audio.of(cell(row, "file"))
     else fail mistake(row, "file can't be blank or have control characters")

@@ -10,6 +10,7 @@ pub spec fn is_playlist_of(items: [Item], text: [u8], default_load: Int) -> Bool
   rows = filled_rows(csv.without_bom(text, true))
   is_csv(csv.without_bom(text, true))
     and rows.size > 1
+    and hides_no_rows(rows[0])
     and has_columns(names_in(rows[0]))
     and are_items_of(items, names_in(rows[0]), rows[1..], default_load)
 }
@@ -53,6 +54,13 @@ pub spec fn are_items_of(
     and every i in 0..items.size { is_item_of(items[i], names, rows[i], default_load) }
 }
 
+// No cell has both a line break and enough commas to hold another row like this one.
+pub spec fn hides_no_rows(row: [List<u8>]) -> Bool {
+  every cell in row {
+    not cell.has('\n') or cell.count(byte => byte == ',') + 1 < row.size
+  }
+}
+
 pub spec fn is_blank(row: [List<u8>]) -> Bool {
   every cell in row {
     every char in utf8_chars(cell) { is_blank_char(char) }
@@ -66,6 +74,7 @@ pub spec fn is_item_of(item: Item, names: [List<u8>], row: [List<u8>], default_l
   fade_start = cell(names, row, "fade_start")
 
   row.size == names.size
+    and hides_no_rows(row)
     and item.title == cell(names, row, "title")
     and item.audio == cell(names, row, "file")
     and timecode.meaning(cell(names, row, "length")) == some(item.length)
