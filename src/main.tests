@@ -105,6 +105,17 @@ test "each stretch of dead air gets its own warning, and the summary adds them u
   })
 }
 
+test "a night is never in place without its warnings, wherever the disk fails" with scenarios {
+  with_tool(() => {
+    change = each(0..20)
+    scenarios.main_host().edit_disk(disk => disk.failing_changes = [disk.changes_tried + change])
+    result = run_command("write stings.csv out --load 5")
+    if read_file("out/hour-01.cue") is not none {
+      expect result.stderr.starts_with("segue: warning: 0:00:03.000 of dead air at 0:00:03.000")
+    }
+  })
+}
+
 test "write says what's wrong, and makes no folder" with scenarios {
   with_tool(() => {
     write_file("bad.csv", "{header}song,,a,10,11,,,\n")
