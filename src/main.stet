@@ -30,6 +30,11 @@ claim before cue_folder.save(target, night) {
   }
 }
 
+// However the run ends, a night is never in place without a warning for each stretch of dead air.
+claim before cue_folder.save(_, night) {
+  every gap in night.dead_air { io.print_error(warning(gap)) called }
+}
+
 claim never uses files except [files.read, cue_folder.save]
 
 // Arranges a night's songs and recorded links on three players.
