@@ -118,11 +118,11 @@ fn write_night(file: cli.File, folder: cli.File, options: Write) {
     }
   }
 
+  warn_of_dead_air(night.dead_air)
   cue_folder.save(folder.path(), night) catch e {
     fail Failure { fault: :cant_write, message: "{folder.text()}: {e}" }
   }
 
-  warn_of_dead_air(night.dead_air)
   print("Wrote {running_order.summary(night.slots, night.dead_air)}. The old reader agrees.\n")
 }
 
@@ -150,11 +150,6 @@ fn run(command: Command) {
 }
 
 fn main() -> u8 {
-  // Once a night is saved, each stretch of dead air in it gets a warning.
-  claim after cue_folder.save(_, night) returned _ {
-    every gap in night.dead_air { io.print_error(warning(gap)) called }
-  }
-
   options = cli.read<Options>("segue") catch e { return cli.report(e) }
   run(options.command) catch failure {
     return io.report(failure.fault.exit_code, "segue: {system.unquoted_line(failure.message)}")
