@@ -38,6 +38,11 @@ test "a title can't add a line" {
   expect text(slots, []).lines().size == 4 and not text(slots, []).has(0x1b)
 }
 
+test "one long title doesn't lengthen every row" {
+  items = [Item { ..link(5), title: "x".repeat(10_000) }] + List.filled(100, link(5))
+  expect text(schedule.arrange(items), []).size < 50_000
+}
+
 type Short = Int where 0 <= it <= 20
 
 test "the dead air is every millisecond in which nothing plays" (
