@@ -58,3 +58,16 @@ test "the dead air is every millisecond in which nothing plays" (
       == if is_silent { 1 } else { 0 }
   }
 }
+
+test "the running order grows no faster than the playlist, whatever is in its cells" (
+  odd: Item,
+  others: List<Item>,
+) {
+  long = Item { ..odd, title: odd.title.repeat(1000), audio: odd.audio.repeat(1000) }
+  items = [long] + others + List.filled(100, link(5))
+  slots = schedule.arrange(items)
+
+  // A byte that can't be shown becomes three.
+  limit = items.sum(item => 1000 + 3 * (item.title.size + item.audio.size))
+  expect text(slots, dead_air(slots)).size <= limit
+}
