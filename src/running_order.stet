@@ -4,6 +4,9 @@ import ./rules
 import ./schedule { Slot, Time }
 import ./timecode
 
+// Every row is as wide as the longest title, so one without a limit could fill the disk.
+const max_title_bytes = 200
+
 // A stretch in which nothing plays. It ends when the slot at this index starts.
 pub data DeadAir { before: Size, start: Time, length: Time }
 
@@ -75,7 +78,11 @@ fn row(number: Int, slot: Slot) -> List<Text> {
     kind,
     if has_voice { timecode.format(voice_in) } else { "" },
     if has_voice { timecode.format(voice_out) } else { "" },
-    slot.item.title,
+    shortened(slot.item.title),
     slot.item.audio,
   ]
+}
+
+fn shortened(title: Str) -> Text {
+  if title.size <= max_title_bytes { title } else { "{title.first_bytes(max_title_bytes)}…" }
 }

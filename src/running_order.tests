@@ -43,6 +43,9 @@ test "one long title doesn't lengthen every row" {
   expect text(schedule.arrange(items), []).size < 50_000
 }
 
+expect shortened("x".repeat(200)) == "x".repeat(200)
+expect shortened("x".repeat(199) + "é") == "x".repeat(199) + "…"
+
 type Short = Int where 0 <= it <= 20
 
 test "the dead air is every millisecond in which nothing plays" (
