@@ -1,7 +1,7 @@
 // These tests run the real main on a simulated machine, with the real C code.
 import server/scenarios {
-  CommandResult, check_all_or_nothing, check_concurrent, read_file, remove_file, run_command,
-  write_file,
+  CommandResult, check_all_or_nothing, check_concurrent, read_file, read_file_bytes, remove_file,
+  run_command, write_file,
 }
 import ./legacy { Track }
 
@@ -53,6 +53,16 @@ test "timeline says why it can't read a night" with scenarios {
       == refusal(1, "hour-01.cue: line 3: the next file is missing")
     expect run_command("timeline other") == refusal(1, "other: there are no cue files here")
     expect run_command("timeline missing") == refusal(2, "missing: no such file or folder")
+  })
+}
+
+test "timeline refuses a cue file that's named for another hour" with scenarios {
+  with_tool(() => {
+    write_old_night([3_600_000, 1])
+    write_file("old/hour-07.cue", read_file_bytes("old/hour-02.cue") else panic("it was written"))
+    remove_file("old/hour-02.cue")
+    expect run_command("timeline old")
+      == refusal(1, "hour-07.cue: line 2: this cue belongs in hour-02.cue")
   })
 }
 
