@@ -7,6 +7,7 @@ import ./legacy { Legacy }
 import ./playlist { Item }
 import ./playlist_rules
 import ./playout
+import ./rules
 import ./running_order { DeadAir }
 import ./timecode
 import ./timeline
@@ -127,6 +128,13 @@ fn write_night(file: cli.File, folder: cli.File, options: Write) {
 }
 
 fn show_timeline(folder: cli.File) {
+  // It only shows a night that the old reader accepts, with each cue in its own hour's file.
+  claim before timeline.text(shown) {
+    any Legacy.read_timeline(night) returned found {
+      found == shown and rules.are_filed_by_hour(night, found)
+    }
+  }
+
   files = cue_folder.read_cues(folder.path()) catch e {
     fail Failure { fault: :cant_read, message: e.unquoted() }
   }

@@ -36,6 +36,7 @@ pub fn prepare(items: [Item]) -> Playout {
     any Legacy.read_timeline(files) returned found {
       files == result.cue_files
         and rules.is_timeline_of(found, result.slots)
+        and rules.are_filed_by_hour(files, found)
         and rules.lists_items(result.running_order, found)
     }
   }

@@ -1,7 +1,7 @@
 // The rules that every schedule has to keep, as a listener or an engineer would check them. They
 // know nothing of how the schedule was made. A span includes its first millisecond, and not its
 // end.
-import ./legacy { Entry, Player }
+import ./legacy { CueFile, Entry, Player }
 import ./playlist { Item }
 import ./running_order { DeadAir }
 import ./schedule { Slot }
@@ -133,6 +133,24 @@ pub spec fn is_timeline_of(entries: [Entry], slots: [Slot]) -> Bool {
       and entries[i].length == slots[i].item.length
       and entries[i].audio == slots[i].item.audio.bytes
   }
+}
+
+// The entries are these files' cues in order, and each is in the file for the hour of its start.
+pub spec fn are_filed_by_hour(files: [CueFile], entries: [Entry]) -> Bool {
+  cues_in(files) == entries.size and every k in 0..files.size {
+    every i in 0..entries.size {
+      if cues_in(files[..k]) <= i < cues_in(files[..k + 1]) { is_named_for(files[k], entries[i]) }
+    }
+  }
+}
+
+// Every line of a file is a cue, except for the first and the last.
+pub spec fn cues_in(files: [CueFile]) -> Int {
+  files.sum(file => file.contents.count(byte => byte == '\n') - 2)
+}
+
+pub spec fn is_named_for(file: CueFile, entry: Entry) -> Bool {
+  file.name == "hour-{(entry.start / 3_600_000 + 1).zero_pad(2)}.cue"
 }
 
 // The running order has a row for each entry, in order, and for no other item.
