@@ -1,6 +1,7 @@
-// The new writer of cue files. legacy/cues.h describes the format.
+// The new writer of cue files, and a check of their names. legacy/cues.h describes the format.
 import crc
-import ./legacy { CueFile }
+import ./legacy { CueFile, Entry, Unreadable }
+import ./rules
 import ./schedule { Slot }
 import ./timecode
 
@@ -13,15 +14,12 @@ pub fn encode(slots: [Slot]) -> List<CueFile> {
     previous_start = slot.start
 
     next = slots.get(at + 1)
-    if next is some(following) and hour_of(following) == hour_of(slot) { continue }
+    if next is some(following) and hour_of(following.start) == hour_of(slot.start) { continue }
 
     var text = "CUES 1\n{lines}{if next is none { "END" } else { "MORE" }} "
     text.add("{crc.crc32(checksum, text).hex(8)}\n")
     checksum = crc.crc32(checksum, text)
-    files.push(CueFile {
-      name: "hour-{hour_of(slot).zero_pad(2)}.cue",
-      contents: text.into_bytes(),
-    })
+    files.push(CueFile { name: file_name(slot.start), contents: text.into_bytes() })
 
     lines.clear()
   }
@@ -29,5 +27,42 @@ pub fn encode(slots: [Slot]) -> List<CueFile> {
   files
 }
 
+// The old reader never sees the files' names, so this checks them against the entries that it
+// found.
+pub fn check_names(files: [CueFile], entries: [Entry]) {
+  claim if succeeds { rules.are_filed_by_hour(files, entries) }
+
+  var first = 0
+  for index, file in files {
+    invariant first == rules.cues_in(files[..index])
+    invariant every k in 0..index {
+      every i in 0..entries.size {
+        if rules.cues_in(files[..k]) <= i < rules.cues_in(files[..k + 1]) {
+          rules.is_named_for(files[k], entries[i])
+        }
+      }
+    }
+
+    count = file.contents.count(byte => byte == '\n') - 2
+    check_name(file, entries[first..first + count])
+    first += count
+  }
+
+  if first != entries.size { panic("the old reader finds an entry for each cue") }
+}
+
+fn check_name(file: CueFile, entries: [Entry]) {
+  claim succeeds == every entry in entries { rules.is_named_for(file, entry) }
+
+  for at, entry in entries {
+    name = file_name(entry.start)
+    if file.name != name {
+      fail Unreadable { file: file.name, line: at + 2, reason: "this cue belongs in {name}" }
+    }
+  }
+}
+
+fn file_name(start: Int) -> Text { "hour-{hour_of(start).zero_pad(2)}.cue" }
+
 // The stream begins in hour 1.
-fn hour_of(slot: Slot) -> Int { slot.start / timecode.hour + 1 }
+fn hour_of(start: Int) -> Int { start / timecode.hour + 1 }

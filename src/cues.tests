@@ -48,6 +48,19 @@ test "the old reader finds every item where it was put" (first: Item, others: Li
   expect_to_read_back([first] + others)
 }
 
+test "a file's name has to suit every one of its cues" {
+  files = encode(schedule.arrange([link(3_599_999), link(1), link(1), link(1)]))
+  var entries = Legacy.read_timeline(files)
+  expect check_names(files, entries) succeeds
+
+  entries[3].start = 7_200_000
+  expect check_names(files, entries) fails Unreadable { file: "hour-02.cue", line: 3, .. }
+  entries[2].start = 3_599_999
+  expect check_names(files, entries) fails Unreadable { file: "hour-02.cue", line: 2, .. }
+  entries[1].start = 3_600_000
+  expect check_names(files, entries) fails Unreadable { file: "hour-01.cue", line: 3, .. }
+}
+
 test "the longest delay fits in a cue" {
   longest = Length.longest.ms
   together = song(longest, 0, longest, 0, longest)

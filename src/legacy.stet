@@ -11,6 +11,8 @@ pub data Entry { start: Int, player: Player, length: Int, audio: List<u8> }
 
 pub data Unreadable { file: Text, line: Size, reason: Text }
 
+pub fn Unreadable.message(self) -> Text { "{@file}: line {@line}: {@reason}" }
+
 pub port Legacy {
   // The writer that this program replaces. The tests compare the new one with it.
   write_back_to_back(tracks: [Track]) readonly -> List<CueFile> fails glue.LibraryError

@@ -3,6 +3,7 @@ import cli
 import io
 import system
 import ./cue_folder
+import ./cues
 import ./legacy { Legacy }
 import ./playlist { Item }
 import ./playlist_rules
@@ -144,7 +145,11 @@ fn show_timeline(folder: cli.File) {
   }
 
   entries = Legacy.read_timeline(files) catch e {
-    fail Failure { fault: :bad_input, message: "{e.file}: line {e.line}: {e.reason}" }
+    fail Failure { fault: :bad_input, message: e.message() }
+  }
+
+  cues.check_names(files, entries) catch e {
+    fail Failure { fault: :bad_input, message: e.message() }
   }
 
   print(timeline.text(entries))

@@ -43,9 +43,7 @@ pub fn prepare(items: [Item]) -> Playout {
 
   slots = schedule.arrange(items)
   cue_files = cues.encode(slots)
-  entries = Legacy.read_timeline(cue_files) catch e {
-    fail Disagreement { detail: "{e.file}: line {e.line}: {e.reason}" }
-  }
+  entries = Legacy.read_timeline(cue_files) catch e { fail Disagreement { detail: e.message() } }
 
   if entries.size != slots.size {
     fail Disagreement { detail: "it found {entries.size} of {slots.size} items" }
@@ -54,6 +52,8 @@ pub fn prepare(items: [Item]) -> Playout {
   for at, slot in slots {
     if not agree(entries[at], slot) { fail Disagreement { detail: "item {at + 1} is different" } }
   }
+
+  cues.check_names(cue_files, entries) catch e { fail Disagreement { detail: e.message() } }
 
   dead_air = running_order.dead_air(slots)
   printed = running_order.text(slots, dead_air)
