@@ -1,4 +1,5 @@
 // These tests run the real main on a simulated machine, with the real C code.
+import file_details
 import server/scenarios {
   CommandResult, check_all_or_nothing, check_concurrent, read_file, read_file_bytes, remove_file,
   run_command, write_file,
@@ -153,6 +154,36 @@ test "a folder with anything in it is left alone" with scenarios {
   with_tool(() => {
     expect run_command("write night.csv other") == refusal(3, "other: it already exists")
     expect read_file("other/notes") == "mine" and read_file("other/hour-01.cue") is none
+  })
+}
+
+// Makes the empty folder `out`, as an engineer would for the playout machine's group.
+fn prepare_folder(mode: Int, group: Int) {
+  scenarios.main_host()
+    .run_function(
+      () => {
+        file_details.make_folder("out", 0o700)
+        file_details.chown("out", none, group)
+        file_details.chmod("out", mode)
+      } catch e {
+        panic("{e}")
+      }
+    )
+}
+
+fn mode_and_group(path: Path) -> (Int, Int)? {
+  scenarios.main_host().run_function(() => {
+    found = file_details.metadata(path, follow: false) catch e { panic("{e}") }
+    found.map(it => (it.mode, it.group))
+  })
+}
+
+test "a folder that was shared with the playout machine stays shared" with scenarios {
+  with_tool(() => {
+    prepare_folder(0o2770, 50)
+    expect run_command("write night.csv out").exit_code == 0
+    expect mode_and_group("out") == (0o2770, 50)
+    expect mode_and_group("out/hour-01.cue") == (0o644, 50)
   })
 }
 
