@@ -187,6 +187,25 @@ test "a folder that was shared with the playout machine stays shared" with scena
   })
 }
 
+type SharedBits = Int where 0 <= it <= 0o77
+
+test "an empty folder keeps any group and permissions, and passes its group on if it's set to" (
+  bits: SharedBits,
+  passes_group_on: Bool,
+  is_sticky: Bool,
+  group: u16,
+) with scenarios {
+  with_tool(() => {
+    mode = 0o700 + bits + 0o2000 * Int(passes_group_on) + 0o1000 * Int(is_sticky)
+    prepare_folder(mode, group)
+    expect run_command("write night.csv out").exit_code == 0
+    expect mode_and_group("out") == (mode, Int(group))
+    for name in ["hour-01.cue", "hour-02.cue", "running-order.txt"] {
+      expect mode_and_group("out/{name}") == (0o644, if passes_group_on { Int(group) } else { 0 })
+    }
+  })
+}
+
 test "whatever fails, the folder is whole or isn't there" with scenarios {
   with_tool(() => check_all_or_nothing("write night.csv out", reads: ["timeline out"]))
 }
