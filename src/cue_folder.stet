@@ -1,9 +1,14 @@
 // The folder that holds one night's files.
+import error
+import file_details
 import file_trees
 import io
 import system
 import ./legacy { CueFile }
 import ./playout { Playout }
+
+// The bit of a folder's mode that gives its group to the files made in it.
+const set_group_id = 0o2000
 
 // Makes the folder appear whole or not at all. One that has anything in it may be on air, so it's
 // never replaced.
@@ -27,7 +32,12 @@ pub fn save(folder: Path, night: Playout) {
     file_trees.TreeWriter.add_file.calls.size == night.cue_files.size + 1
   }
 
-  claim never uses files except [file_trees.save_tree_with, file_trees.TreeWriter.add_file]
+  claim never uses files except [
+    file_trees.save_tree_with,
+    file_trees.TreeWriter.add_file,
+    files.read,
+    keep_access,
+  ]
 
   // The playout machine may run as another user, so the files aren't private.
   options = system.TreeOptions {
@@ -37,10 +47,44 @@ pub fn save(folder: Path, night: Playout) {
     allow_empty_target: true,
   }
 
+  replaced = open_if_present(folder)
   file_trees.save_tree_with(folder, options, (edit tree) => {
     for file in night.cue_files { add_file(edit tree, file.name, file.contents) }
     add_file(edit tree, "running-order.txt", night.running_order)
   })
+
+  if replaced is some(empty) {
+    keep_access(empty, folder) catch e {
+      fail error.other("the night is saved, but the folder lost its permissions: {e.reason}")
+    }
+  }
+}
+
+fn open_if_present(folder: Path) -> io.Folder? {
+  stat = try io.stat(folder)
+  if stat.kind is :folder { io.Folder.open_to_read(folder) } else { none }
+}
+
+// A save puts a new folder in place of an empty one, which may have been shared with the playout
+// machine. This shares the new one in the same way.
+fn keep_access(empty: io.Folder, folder: Path) {
+  claim never uses files except [
+    files.read,
+    io.Folder.open_to_edit,
+    file_details.copy_permissions,
+    file_details.set_metadata,
+    io.Folder.sync_tree,
+  ]
+
+  before = file_details.metadata_of(empty)
+  saved = io.Folder.open_to_edit(folder)
+  if not file_details.copy_permissions(empty, saved) { fail io.error(folder, :denied) }
+  file_details.set_metadata(saved, mode: before.mode)
+  if before.mode & set_group_id != 0 {
+    for name in saved.list_names() { file_details.set_metadata(saved, name, group: before.group) }
+  }
+
+  saved.sync_tree()
 }
 
 fn add_file(edit tree: file_trees.TreeWriter, name: Str, contents: [u8]) {

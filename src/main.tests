@@ -206,6 +206,28 @@ test "an empty folder keeps any group and permissions, and passes its group on i
   })
 }
 
+test "wherever the disk fails, it only succeeds with the folder's permissions kept" with scenarios {
+  with_tool(() => {
+    prepare_folder(0o750, 50)
+    change = each(0..30)
+    scenarios.main_host().edit_disk(disk => disk.failing_changes = [disk.changes_tried + change])
+    result = run_command("write night.csv out")
+    if result.exit_code == 0 {
+      expect mode_and_group("out") == (0o750, 50)
+    } else {
+      expect result.exit_code == 3
+    }
+  })
+}
+
+test "a disk that has no permissions still takes a night in an empty folder" with scenarios {
+  with_tool(() => {
+    prepare_folder(0o755, 0)
+    scenarios.main_host().edit_disk(disk => disk.fixed_mode = 0o755)
+    expect run_command("write night.csv out").exit_code == 0
+  })
+}
+
 test "whatever fails, the folder is whole or isn't there" with scenarios {
   with_tool(() => check_all_or_nothing("write night.csv out", reads: ["timeline out"]))
 }
