@@ -163,6 +163,11 @@ fn run(command: Command) {
 }
 
 fn main() -> u8 {
+  // `write` only exits with 0 once the night is saved.
+  claim after cli.read<Options>(_, _, _, _, _) returned options {
+    if options.command is :write(_, _, _) and result == 0 { cue_folder.save returned _ }
+  }
+
   options = cli.read<Options>("segue") catch e { return cli.report(e) }
   run(options.command) catch failure {
     return io.report(failure.fault.exit_code, "segue: {system.unquoted_line(failure.message)}")

@@ -39,6 +39,18 @@ pub fn summary(slots: [Slot], gaps: [DeadAir]) -> Text {
     if total == 0 { ", with no dead air" } else { ", with {timecode.format(total)} of dead air" }
   )
 
+  // It gives the number of items, and the time at which the last sound ends.
+  claim if slots.size > 0 {
+    any last in slots {
+      (every slot in slots {
+        slot.start + slot.item.length <= last.start + last.item.length
+      })
+        and result.starts_with(
+          "{slots.size.with_noun("item", "items")} in {timecode.format(last.start + last.item.length)},"
+        )
+    }
+  }
+
   end = slots.map(slot => slot.end()).max() else 0
   silence = gaps.sum(gap => gap.length)
   ending = if silence == 0 { "no dead air" } else { "{timecode.format(silence)} of dead air" }
