@@ -54,10 +54,8 @@ pub fn parse(text: Str, default_load: Ms) -> List<Item> {
 
   var items = List<Item>()
   while next_filled_row(edit reader) {
-    invariant is_usable(reader)
     invariant playlist_rules.is_csv(reader.remaining())
       == playlist_rules.is_csv(csv.without_bom(text, true))
-    invariant items.size < rows.size
     invariant rows[items.size + 1..] == playlist_rules.filled_rows(reader.remaining())
     invariant every i in 0..items.size {
       playlist_rules.is_item_of(items[i], names, rows[i + 1], default_load)
