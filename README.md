@@ -20,12 +20,12 @@ Build it with `stet release -o out/segue`, which needs a C compiler. Keep the wh
     0:00:00.000  0:00:21.400  A       links/ann-1.wav
     0:00:08.900  0:03:43.900  B       music/harbour.flac
 
-`write` makes a folder, which has to be new or empty. It holds the running order, and a cue file such as hour-01.cue for each hour in which an item starts. legacy/cues.h describes their format. `timeline` prints what the old reader finds in such a folder.
+`write` makes a folder, which has to be new or empty. An empty one keeps its group and permissions. It holds the running order, and a cue file such as hour-01.cue for each hour in which an item starts. legacy/cues.h describes their format. `timeline` prints what the old reader finds in such a folder.
 
 The exit code is 1 for a mistake in the playlist or the cue files, 2 for a wrong option or input that can't be read, 3 if output can't be written, and 4 if the old reader disagrees with the new writer or the running order.
 
 ## The playlist
-It's a CSV file in UTF-8, with a row for each item in the order of play, as in [examples/night.csv](examples/night.csv). It needs all of these columns, and may have others.
+It's a CSV file in UTF-8, with a row for each item in the order of play, as in [examples/night.csv](examples/night.csv). It needs each of these columns once, and may have others.
 
 | Column | Holds | If it's blank |
 |-|-|-|
@@ -45,7 +45,7 @@ Each item starts as early as it can. A link waits for the fade, the singing and 
 ## What's proved, checked and tested
 **Proved of the playlist** (src/playlist_rules.stet, src/timecode.stet):
 - If it's accepted, it has each column once, and there's one item for each row that isn't blank, in order. The item has that row's kind, title, file, length, marks and loading time, and a blank cell gives what the table above says.
-- A row that describes an item isn't refused.
+- A file is only refused if it's malformed CSV, a column is missing or repeated, there are no items, a row doesn't describe an item, or a cell has whole rows in it.
 - Times are read and printed exactly, to the millisecond.
 
 **Proved of the schedule,** for any items (src/rules.stet):
@@ -56,22 +56,24 @@ Each item starts as early as it can. A link waits for the fade, the singing and 
 - There's silence before an item only if no player could have had it ready sooner.
 - The dead air that's found is every millisecond before the last item in which nothing plays, and no other.
 
-**Checked on every run** (src/playout.stet, src/proofread.stet):
+**Checked on every run** (src/playout.stet, src/cues.stet, src/proofread.stet):
 - The old reader decodes the cue files, and has to find the schedule's starts to the millisecond, with its players, lengths and file names.
+- Each cue has to be in the file that's named for its hour. `timeline` checks that too.
 - The running order is read back from its printed text. It has to have a row for each item that the old reader found, with the same start, end and player, a row for each stretch of dead air, and no other rows.
 
 **Proved of `write`** (src/main.stet, src/cue_folder.stet):
-- A night is only saved after passing both checks. It's the night in the playlist that you named, with your `--load`, and it goes to the folder that you named.
+- A night is only saved after passing those checks. It's the night in the playlist that you named, with your `--load`, and it goes to the folder that you named.
 - That folder is given each of the night's files, and no other.
-- Once it's saved, each stretch of dead air gets a warning with its start and length, unless the run is cut short first. The report only comes after the save, and has the total of dead air.
+- Before the save, each stretch of dead air gets a warning with its start and length.
+- The report and exit code 0 only come after the save. The report has the number of items, the night's length and the total of dead air.
 
-The proofs take Stet's own libraries on trust, including how a CSV file splits into cells. They go by your marks and lengths, since the audio is never opened.
+The proofs take Stet's own libraries on trust, including how a CSV file splits into cells, and what counts as a space. They go by your marks and lengths, since the audio is never opened.
 
 **Only tested:**
-- That a good playlist's headings and quoting are accepted, and that a good night passes the two checks.
-- The running order's other columns, the summary's count and length, the wording of mistakes, and what `timeline` prints.
-- That each cue is in the file for its hour. The old reader doesn't look at the files' names.
+- That a good night passes the checks, and that stray quotes can't lose an item.
+- The running order's other columns, the item's number in a warning, the wording of mistakes, and what `timeline` prints.
 - All of the C. It runs in a sandbox, with no access to your files.
 - That the checked bytes reach the disk, and that the folder appears whole or not at all, whatever fails.
+- That an empty folder keeps its group and permissions.
 
 A million items take about 2.5 seconds and 900 MB.
