@@ -45,7 +45,7 @@ Each item starts as early as it can. A link waits for the fade, the singing and 
 ## What's proved, checked and tested
 **Proved of the playlist** (src/playlist_rules.stet, src/timecode.stet):
 - If it's accepted, it has each column once, and there's one item for each row that isn't blank, in order. The item has that row's kind, title, file, length, marks and loading time, and a blank cell gives what the table above says.
-- A file is only refused if it's malformed CSV, a column is missing or repeated, there are no items, a row doesn't describe an item, or a cell has whole rows in it.
+- A playlist in UTF-8 is only refused if it's malformed CSV, a column is missing or repeated, there are no items, a row doesn't describe an item, or a cell has whole rows in it.
 - Times are read and printed exactly, to the millisecond.
 
 **Proved of the schedule,** for any items (src/rules.stet):
