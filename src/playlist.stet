@@ -13,8 +13,14 @@ pub type Kind = song(Marks) | link
 // The name of an audio file, as a cue can hold it.
 pub type Audio = Text where is_audio_name(it)
 
-pub data Item { kind: Kind, title: Text, audio: Audio, length: Ms, load: Ms }
-  where length > 0, marks_fit(kind, length)
+pub data Item {
+  kind: Kind,
+  title: Text,
+  audio: Audio,
+  length: Ms,
+  load: Ms,
+  line: Size,  // Where its row begins in the playlist.
+} where length > 0, marks_fit(kind, length)
 
 pub data Mistake { message: Text }
 
@@ -172,7 +178,8 @@ fn parse_item(row: Row, default_load: Ms) -> Item {
     else => fail mistake(row, "kind must be song or link")
   }
 
-  Item { kind, title: cell(row, "title"), audio, length, load: time(row, "load") else default_load }
+  load = time(row, "load") else default_load
+  Item { kind, title: cell(row, "title"), audio, length, load, line: row.line }
 }
 
 // A blank mark takes the value that allows no overlap.

@@ -17,8 +17,9 @@ test "a song and a link are read" {
       audio: "a.flac",
       length: 215_000,
       load: 4000,
+      line: 2,
     },
-    Item { kind: :link, title: "Zoë", audio: "zoë 1.wav", length: 14_000, load: 2000 },
+    Item { kind: :link, title: "Zoë", audio: "zoë 1.wav", length: 14_000, load: 2000, line: 3 },
   ]
 }
 
@@ -30,6 +31,7 @@ test "a song with no marks is sung throughout, and has no fade" {
       audio: "a",
       length: 10_000,
       load: 0,
+      line: 2,
     },
   ]
 }
@@ -38,19 +40,20 @@ test "a spreadsheet's file is read, with its columns in any order" {
   text = "\u{feff}Load, File,Notes,Title,Kind,Length,fade_start,outro_start,intro_end\r\n"
     + ",,,,,,,,\r\n1, a ,retake,Ann,Link, 5 ,,,\r\n"
   expect parse(text, 2000)
-    == [Item { kind: :link, title: "Ann", audio: "a", length: 5000, load: 1000 }]
+    == [Item { kind: :link, title: "Ann", audio: "a", length: 5000, load: 1000, line: 3 }]
 }
 
 test "a blank row is skipped, whatever its width, and even above the headings" {
   blank = each("  \n", ",,,\n", ",,,,,,,\n", ",,,,,,,,,,\n")
   row = "link,Ann,a,5,,,,\n"
   text = each("{blank}{header}{row}", "{header}{blank}{row}", "{header}{row}{blank}")
-  expect parse(text, 2000) == parse("{header}{row}", 2000)
+  line = if text.ends_with(row) { 3 } else { 2 }
+  expect parse(text, 2000) == parse("{header}{row}", 2000).map(item => Item { ..item, line })
 }
 
 test "other columns may share a heading" {
   expect parse("Notes,notes,{header}retake,too quiet,link,Ann,a,5,,,,\n", 2000)
-    == [Item { kind: :link, title: "Ann", audio: "a", length: 5000, load: 2000 }]
+    == [Item { kind: :link, title: "Ann", audio: "a", length: 5000, load: 2000, line: 2 }]
 }
 
 test "any kind of space around a cell or a heading is dropped" {
@@ -97,6 +100,11 @@ test "a cell may still have commas and line breaks" {
   expect parse("notes,{header}{note},link,\"a,b,c,d,e,f,g,h,i,j\",a,5,,,,\n", 2000).size == 1
 }
 
+test "an item's line is where its row begins, past any line breaks in earlier cells" {
+  rows = "link,\"Ann\nand Ben\",a,5,,,,\n\nlink,,b,5,,,,\n"
+  expect parse("{header}{rows}", 2000).map(item => item.line) == [2, 5]
+}
+
 test "a time that can't be read isn't taken as blank" {
   expect problem_with("{header}song,,a,10,soon,,,") == "line 2: intro_end {timecode.expected}"
   expect problem_with("{header}song,,a,10,,,,-1") == "line 2: load {timecode.expected}"
@@ -131,12 +139,12 @@ test "any playlist is accepted and reads back, with its columns in any order" (
   seed: u32,
   line_ending: csv.LineEnding,
 ) {
-  // Spaces around a cell are dropped, so these names have none.
-  items = ([first] + others).map(item => Item {
-    ..item,
-    title: "({item.title})",
-    audio: "({item.audio})",
-  })
+  var items = List<Item>(), line = 2
+  for item in [first] + others {
+    // Spaces around a cell are dropped, so these names have none.
+    items.push(Item { ..item, title: "({item.title})", audio: "({item.audio})", line })
+    line += 1 + item.title.count("\n")
+  }
 
   var order = List.filled_by(columns.size, at => at), rng = random.new(seed)
   rng.shuffle(edit order)

@@ -4,9 +4,9 @@ import ./timecode { Ms }
 
 pub fn song(length: Ms, intro_end: Ms, outro_start: Ms, fade_start: Ms, load: Ms = 0) -> Item {
   kind: playlist.Kind = :song(Marks { intro_end, outro_start, fade_start })
-  Item { kind, title: "Song", audio: "song.flac", length, load }
+  Item { kind, title: "Song", audio: "song.flac", length, load, line: 0 }
 }
 
 pub fn link(length: Ms, load: Ms = 0) -> Item {
-  Item { kind: :link, title: "Link", audio: "link.wav", length, load }
+  Item { kind: :link, title: "Link", audio: "link.wav", length, load, line: 0 }
 }
