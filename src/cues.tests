@@ -1,6 +1,6 @@
 import ./legacy { Entry, Legacy, Player, Track }
 import ./playlist { Item }
-import ./samples { link, song }
+import ./samples { link, ordinary, pinned, song }
 
 test "an overlap is written as a delay that's shorter than the item before it" {
   files = encode(schedule.arrange([song(100, 10, 80, 90), link(30), song(200, 12, 80, 90)]))
@@ -45,7 +45,7 @@ fn expect_to_read_back(items: [Item]) {
 }
 
 test "the old reader finds every item where it was put" (first: Item, others: List<Item>) {
-  expect_to_read_back([first] + others)
+  expect_to_read_back(ordinary([first] + others))
 }
 
 test "a file's name has to suit every one of its cues" {
@@ -65,4 +65,10 @@ test "the longest delay fits in a cue" {
   longest = Length.longest.ms
   together = song(longest, 0, longest, 0, longest)
   expect_to_read_back([together, together, together, together])
+}
+
+test "the longest wait for a pinned item fits in a cue, even if it's the first item" {
+  last = pinned(Length.longest.ms, link(1))
+  expect_to_read_back([last])
+  expect_to_read_back([link(1), last])
 }

@@ -10,6 +10,7 @@ import ./playlist_rules
 import ./playout
 import ./rules
 import ./running_order { DeadAir }
+import ./schedule { Slot }
 import ./timecode
 import ./timeline
 
@@ -34,7 +35,7 @@ claim before cue_folder.save(target, night) {
 
 // However the run ends, a night is never in place without a warning for each stretch of dead air.
 claim before cue_folder.save(_, night) {
-  every gap in night.dead_air { io.print_error(warning(gap)) called }
+  every gap in night.dead_air { io.print_error(warning(gap, night.slots)) called }
 }
 
 claim never uses files except [files.read, cue_folder.save]
@@ -85,20 +86,21 @@ fn read_playlist(file: cli.File, default_load: timecode.Ms) -> List<Item> {
   }
 }
 
-fn warning(gap: DeadAir) -> Text {
+fn warning(gap: DeadAir, slots: [Slot]) -> Text {
   claim result.starts_with(
     "segue: warning: {timecode.format(gap.length)} of dead air at {timecode.format(gap.start)},"
   )
 
   when = "{timecode.format(gap.length)} of dead air at {timecode.format(gap.start)}"
-  "segue: warning: {when}, while item {gap.before + 1} loads"
+  cause = if slots[gap.before].item.timing is :pinned(_) { "waits for its time" } else { "loads" }
+  "segue: warning: {when}, while item {gap.before + 1} {cause}"
 }
 
-fn warn_of_dead_air(gaps: [DeadAir]) {
-  claim every gap in gaps { io.print_error(warning(gap)) called }
+fn warn_of_dead_air(gaps: [DeadAir], slots: [Slot]) {
+  claim every gap in gaps { io.print_error(warning(gap, slots)) called }
   claim io.print_error.calls.size == gaps.size
 
-  for gap in gaps { io.print_error(warning(gap)) }
+  for gap in gaps { io.print_error(warning(gap, slots)) }
 }
 
 fn write_night(file: cli.File, folder: cli.File, options: Write) {
@@ -113,14 +115,21 @@ fn write_night(file: cli.File, folder: cli.File, options: Write) {
   default_load = timecode.parse(options.load)
     else fail Failure { fault: :bad_option, message: "--load {timecode.expected}" }
 
-  night = playout.prepare(read_playlist(file, default_load)) catch playout.Disagreement(e) {
-    fail Failure {
-      fault: :not_verified,
-      message: "nothing was written, because the old reader disagrees: {e.detail}",
+  items = read_playlist(file, default_load)
+  night = playout.prepare(items) catch e {
+    fail match e {
+      schedule.Late(late) => Failure {
+        fault: :bad_input,
+        message: "{file.text()}: line {late.line}: would start {timecode.format(late.delay)} late",
+      }
+      playout.Disagreement(found) => Failure {
+        fault: :not_verified,
+        message: "nothing was written, because the old reader disagrees: {found.detail}",
+      }
     }
   }
 
-  warn_of_dead_air(night.dead_air)
+  warn_of_dead_air(night.dead_air, night.slots)
   cue_folder.save(folder.path(), night) catch e {
     fail Failure { fault: :cant_write, message: "{folder.text()}: {e}" }
   }

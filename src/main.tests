@@ -116,6 +116,47 @@ test "each stretch of dead air gets its own warning, and the summary adds them u
   })
 }
 
+const timed_header: Str = header.replace("\n", ",start_at\n")
+
+test "the night waits for a pinned item, with a warning" with scenarios {
+  with_tool(() => {
+    write_file(
+      "night.csv",
+      timed_header + """
+        song,Harbour,music/harbour.flac,3:20,,,,,
+        link,News,links/news.wav,1:00,,,,,1:00:00.001
+        """,
+    )
+    expect run_command("write night.csv out") == CommandResult {
+      stdout: "Wrote 2 items in 1:01:00.001, with 0:56:40.001 of dead air. The old reader agrees.\n",
+      stderr: "segue: warning: 0:56:40.001 of dead air at 0:03:20.000, while item 2 waits for its time\n",
+    }
+  })
+}
+
+test "a night can begin with a wait of over an hour" with scenarios {
+  with_tool(() => {
+    write_file("night.csv", "{timed_header}link,,news.wav,1:00,,,,,2:00:00\n")
+    expect run_command("write night.csv out").stderr
+      == "segue: warning: 2:00:00.000 of dead air at 0:00:00.000, while item 1 waits for its time\n"
+    expect read_file("out/hour-01.cue") is none
+    expect run_command("timeline out").stdout
+      .ends_with("2:00:00.000  2:01:00.000  A       news.wav\n")
+  })
+}
+
+test "a pinned item that would be late is named, and no folder is made" with scenarios {
+  with_tool(() => {
+    write_file(
+      "night.csv",
+      "{timed_header}song,,a,3:20,0:15,3:15,3:10,,\n\nlink,,b,1:00,,,,,3:10\n",
+    )
+    expect run_command("write night.csv out")
+      == refusal(1, "night.csv: line 4: would start 0:00:05.000 late")
+    expect run_command("timeline out") == refusal(2, "out: no such file or folder")
+  })
+}
+
 test "a night is never in place without its warnings, wherever the disk fails" with scenarios {
   with_tool(() => {
     change = each(0..20)

@@ -10,6 +10,9 @@ pub data Marks { intro_end: Ms, outro_start: Ms, fade_start: Ms } where intro_en
 // A link is speech from start to end.
 pub type Kind = song(Marks) | link
 
+// A pinned item starts at this time, counted from the start of the stream.
+pub type Timing = ordinary | pinned(Ms)
+
 // The name of an audio file, as a cue can hold it.
 pub type Audio = Text where is_audio_name(it)
 
@@ -19,6 +22,7 @@ pub data Item {
   audio: Audio,
   length: Ms,
   load: Ms,
+  timing: Timing = :ordinary,
   line: Size,  // Where its row begins in the playlist.
 } where length > 0, marks_fit(kind, length)
 
@@ -39,6 +43,8 @@ fn marks_fit(kind: Kind, length: Ms) -> Bool {
 const columns: List<Text> = [
   "kind", "title", "file", "length", "intro_end", "outro_start", "fade_start", "load",
 ]
+
+const optional_columns: List<Text> = ["start_at"]
 
 // A row of the playlist, with the names of its columns.
 type Row { names: [Text], cells: [Text], line: Size }
@@ -126,6 +132,10 @@ fn column_names(headings: [Text]) -> List<Text> {
 
   names = headings.map(heading => name_of(heading))
   for column in columns { check_column(names, column) }
+  for column in optional_columns {
+    if names.has(column) { check_column(names, column) }
+  }
+
   names
 }
 
@@ -179,7 +189,12 @@ fn parse_item(row: Row, default_load: Ms) -> Item {
   }
 
   load = time(row, "load") else default_load
-  Item { kind, title: cell(row, "title"), audio, length, load, line: row.line }
+  timing = parse_timing(row)
+  Item { kind, title: cell(row, "title"), audio, length, load, timing, line: row.line }
+}
+
+fn parse_timing(row: Row) -> Timing {
+  if time(row, "start_at") is some(start) { :pinned(start) } else { :ordinary }
 }
 
 // A blank mark takes the value that allows no overlap.
@@ -205,11 +220,11 @@ fn time(row: Row, column: Str) -> Ms? {
   ms
 }
 
+// An optional column that isn't there is blank.
 fn cell(row: Row, column: Str) -> Str {
   claim result == playlist_rules.cell(row.names, row.cells, column)
 
-  at = row.names.find_where(name => name == column)
-    else panic("the columns were checked before any row was read")
+  at = row.names.find_where(name => name == column) else return ""
   unicode.trim(row.cells[at])
 }
 

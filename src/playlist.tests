@@ -120,7 +120,18 @@ expect problem_with("{header}song,,a,10")
 expect problem_with(header.replace("load", "load,Load") + "link,,a,1,,,,1,9")
   == "two columns are named load"
 
-// Returns the item's cells, in the order of `columns`.
+const timed_header: Str = "start_at,{header}"
+
+test "start_at pins a song or a link, and a blank doesn't" {
+  rows = "0,link,,a,5,,,,\n ,song,,b,5,,,,\n1:00:00.001,song,,c,5,,,,\n"
+  expect parse("{timed_header}{rows}", 2000).map(item => item.timing)
+    == [:pinned(0), :ordinary, :pinned(3_600_001)]
+}
+
+expect problem_with("{timed_header}noon,link,,a,5,,,,") == "line 2: start_at {timecode.expected}"
+expect problem_with("Start_At,{timed_header},,link,,a,5,,,,") == "two columns are named start_at"
+
+// Returns the item's cells, in the order of `columns` and then `optional_columns`.
 fn cells_of(item: Item) -> List<Text> {
   (kind, marks): (Text, List<Text>) = match item.kind {
     :song(at) =>
@@ -129,7 +140,8 @@ fn cells_of(item: Item) -> List<Text> {
   }
 
   start: List<Text> = [kind, item.title, item.audio, timecode.format(item.length)]
-  start + marks + [timecode.format(item.load)]
+  start_at = if item.timing is :pinned(ms) { timecode.format(ms) } else { "" }
+  start + marks + [timecode.format(item.load), start_at]
 }
 
 // The claims take the library's word for how a file splits into cells.
@@ -146,16 +158,17 @@ test "any playlist is accepted and reads back, with its columns in any order" (
     line += 1 + item.title.count("\n")
   }
 
-  var order = List.filled_by(columns.size, at => at), rng = random.new(seed)
+  headings = columns + optional_columns
+  var order = List.filled_by(headings.size, at => at), rng = random.new(seed)
   rng.shuffle(edit order)
 
   var writer = csv.Writer.for_programs(',', line_ending)
-  for row in [columns] + items.map(item => cells_of(item)) {
+  for row in [headings] + items.map(item => cells_of(item)) {
     writer.write_row(order.map(at => row[at]))
   }
 
   text = writer.take_text()
-  if items.any(item => item.title.has('\n') and item.title.count(",") >= 7) {
+  if items.any(item => item.title.has('\n') and item.title.count(",") >= headings.size - 1) {
     expect problem_with(text).ends_with("look for a stray quote")
   } else {
     expect parse(text, 2000) == items

@@ -36,10 +36,15 @@ pub spec fn has_columns(names: [List<u8>]) -> Bool {
     and has_one(names, "outro_start")
     and has_one(names, "fade_start")
     and has_one(names, "load")
+    and has_at_most_one(names, "start_at")
 }
 
 pub spec fn has_one(names: [List<u8>], column: [u8]) -> Bool {
-  names.has(column) and every j in 0..names.size {
+  names.has(column) and has_at_most_one(names, column)
+}
+
+spec fn has_at_most_one(names: [List<u8>], column: [u8]) -> Bool {
+  every j in 0..names.size {
     every i in 0..j { names[i] != column or names[j] != column }
   }
 }
@@ -72,6 +77,7 @@ pub spec fn is_item_of(item: Item, names: [List<u8>], row: [List<u8>], default_l
   intro_end = cell(names, row, "intro_end")
   outro_start = cell(names, row, "outro_start")
   fade_start = cell(names, row, "fade_start")
+  start_at = cell(names, row, "start_at")
 
   row.size == names.size
     and hides_no_rows(row)
@@ -85,6 +91,10 @@ pub spec fn is_item_of(item: Item, names: [List<u8>], row: [List<u8>], default_l
         and is_time(marks.outro_start, outro_start, item.length)
         and is_time(marks.fade_start, fade_start, item.length)
       :link => kind == "link" and intro_end == "" and outro_start == "" and fade_start == ""
+    }
+    and match item.timing {
+      :ordinary => start_at == ""
+      :pinned(start) => timecode.meaning(start_at) == some(start)
     }
 }
 

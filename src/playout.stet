@@ -19,6 +19,7 @@ pub type Playout {
   claim rules.waits_its_turn(@slots)
   claim rules.has_no_needless_silence(@slots)
   claim rules.starts_are_earliest(@slots)
+  claim rules.pins_are_on_time(@slots)
   claim rules.is_dead_air_of(@dead_air, @slots)
   claim rules.lists_dead_air(@running_order, @dead_air)
 

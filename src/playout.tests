@@ -1,4 +1,4 @@
-import ./samples { link }
+import ./samples { link, ordinary }
 
 const first = Entry { start: 0, player: :a, length: 30, audio: "link.wav".bytes }
 const second = Entry { start: 30, player: :b, length: 10, audio: "link.wav".bytes }
@@ -29,7 +29,7 @@ test "any night passes both checks, whatever its titles and file names" (
   opener: Item,
   others: List<Item>,
 ) {
-  expect prepare([opener] + others) succeeds
+  expect prepare(ordinary([opener] + others)) succeeds
 }
 
 test "a title or a file name that looks like a row doesn't stop the night" {

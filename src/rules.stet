@@ -55,11 +55,18 @@ pub spec fn waits_its_turn(slots: [Slot]) -> Bool {
   }
 }
 
-// An item starts at once or by the end of an earlier one, unless no player could have had it
-// sooner.
+pub spec fn pins_are_on_time(slots: [Slot]) -> Bool {
+  every slot in slots {
+    if slot.item.timing is :pinned(start) { slot.start == start }
+  }
+}
+
+// An item starts at once or by the end of an earlier one, unless it's pinned or no player could
+// have had it sooner.
 pub spec fn has_no_needless_silence(slots: [Slot]) -> Bool {
   every j in 0..slots.size {
     slots[j].start == 0
+      or slots[j].item.timing is :pinned(_)
       or (any i in 0..j { slots[j].start <= end_of(slots[i]) })
       or every player: Player {
         any i in 0..j {
@@ -90,13 +97,14 @@ spec fn is_allowed(slots: [Slot], j: Int, start: Int, player: Player) -> Bool {
   }
 }
 
-// Each item's start is allowed, and no earlier millisecond is, on any player. That leaves it just
-// one start, so every overlap is as long as it can be.
+// Each item's start is allowed. Unless it's pinned, no earlier millisecond is, on any player. That
+// leaves it just one start, so every overlap is as long as it can be.
 pub spec fn starts_are_earliest(slots: [Slot]) -> Bool {
   every j in 0..slots.size {
-    is_allowed(slots, j, slots[j].start, slots[j].player) and every sooner in 0..slots[j].start {
-      every player: Player { not is_allowed(slots, j, sooner, player) }
-    }
+    is_allowed(slots, j, slots[j].start, slots[j].player)
+      and (slots[j].item.timing is :pinned(_) or every sooner in 0..slots[j].start {
+        every player: Player { not is_allowed(slots, j, sooner, player) }
+      })
   }
 }
 

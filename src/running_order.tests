@@ -1,5 +1,5 @@
 import ./playlist { Item }
-import ./samples { link, song }
+import ./samples { link, ordinary, song }
 
 test "the running order shows each item, and the dead air" {
   slots = schedule.arrange([
@@ -67,7 +67,7 @@ test "the running order grows no faster than the playlist, whatever is in its ce
   others: List<Item>,
 ) {
   long = Item { ..odd, title: odd.title.repeat(1000), audio: odd.audio.repeat(1000) }
-  items = [long] + others + List.filled(100, link(5))
+  items = ordinary([long] + others) + List.filled(100, link(5))
   slots = schedule.arrange(items)
 
   // A byte that can't be shown becomes three.

@@ -10,3 +10,10 @@ pub fn song(length: Ms, intro_end: Ms, outro_start: Ms, fade_start: Ms, load: Ms
 pub fn link(length: Ms, load: Ms = 0) -> Item {
   Item { kind: :link, title: "Link", audio: "link.wav", length, load, line: 0 }
 }
+
+pub fn pinned(start: Ms, item: Item) -> Item { Item { ..item, timing: :pinned(start) } }
+
+// Generated items are nearly always pinned too early to make a night.
+pub fn ordinary(items: [Item]) -> List<Item> {
+  items.map(item => Item { ..item, timing: :ordinary })
+}

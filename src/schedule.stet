@@ -11,17 +11,33 @@ pub data Slot { item: Item, player: Player, start: Time }
 
 pub fn Slot.end(self) -> Time { @start + @item.length }
 
-// Takes the items in order, and starts each as early as the rules allow.
+// The pinned item on this line of the playlist can't start until `delay` after its time.
+pub data Late { line: Size, delay: Time }
+
+// Takes the items in order, and starts each at its pinned time, or else as early as the rules
+// allow.
 pub fn arrange(items: [Item]) -> List<Slot> {
-  claim result.map(slot => slot.item) == items
-  claim rules.speech_is_clear(result)
-  claim rules.players_have_time(result)
-  claim rules.waits_its_turn(result)
-  claim rules.has_no_needless_silence(result)
-  claim rules.starts_are_earliest(result)
+  claim if succeeds {
+    result.map(slot => slot.item) == items
+      and rules.speech_is_clear(result)
+      and rules.players_have_time(result)
+      and rules.waits_its_turn(result)
+      and rules.has_no_needless_silence(result)
+      and rules.starts_are_earliest(result)
+      and rules.pins_are_on_time(result)
+  }
 
   var desk = Desk {}
-  for item in items { desk.place(item) }
+  for item in items {
+    earliest = desk.earliest_start(item)
+    match item.timing {
+      :ordinary => desk.place(desk.slot_at(earliest, item))
+      :pinned(start) => {
+        if earliest > start { fail Late { line: item.line, delay: earliest - start } }
+        desk.place(desk.slot_at(start, item))
+      }
+    }
+  }
 
   desk.slots
 }
@@ -39,6 +55,7 @@ type Desk {
   claim rules.waits_its_turn(@slots)
   claim rules.has_no_needless_silence(@slots)
   claim rules.starts_are_earliest(@slots)
+  claim rules.pins_are_on_time(@slots)
 
   // The other fields hold the next item back for as long as any slot needs.
   claim every slot in @slots {
@@ -70,29 +87,33 @@ type Desk {
     }
   }
 
-fn Desk.place(edit self, item: Item) {
-  claim @slots.map(slot => slot.item) == (old @slots).map(slot => slot.item) + [item]
+fn Desk.place(edit self, take slot: Slot) {
+  claim @slots == old @slots + [slot]
 
-  wanted = @earliest_on_air(item)
-  start = max(
-    wanted,
-    min(@ready_at(:a, item.load), min(@ready_at(:b, item.load), @ready_at(:c, item.load))),
-  )
-  placed = Slot { item, player: @choose_player(start, item.load), start }
-
-  match item.kind {
+  match slot.item.kind {
     :song(marks) => {
-      @held_until = start + marks.fade_start
-      @singing_until = max(@singing_until, start + marks.outro_start)
+      @held_until = slot.start + marks.fade_start
+      @singing_until = max(@singing_until, slot.start + marks.outro_start)
     }
     :link => {
-      @held_until = start
-      @speech_until = placed.end()
+      @held_until = slot.start
+      @speech_until = slot.end()
     }
   }
 
-  @finishes[Int(placed.player)] = placed.end()
-  @slots.push(placed)
+  @finishes[Int(slot.player)] = slot.end()
+  @slots.push(slot)
+}
+
+fn Desk.slot_at(self, start: Time, item: Item) -> Slot {
+  Slot { item, player: @choose_player(start, item.load), start }
+}
+
+fn Desk.earliest_start(self, item: Item) -> Time {
+  max(
+    @earliest_on_air(item),
+    min(@ready_at(:a, item.load), min(@ready_at(:b, item.load), @ready_at(:c, item.load))),
+  )
 }
 
 // When the item could start if a player were ready. A song comes in under the speech, so that the

@@ -1,4 +1,4 @@
-import ./samples { link, song }
+import ./samples { link, pinned, song }
 
 // Returns each item's player and start, as in "A0 B90".
 fn plan(items: [Item]) -> Text {
@@ -46,6 +46,39 @@ test "an item waits for a player to finish and load" {
 test "the player that has been idle longest is kept for an item that's slow to load" {
   expect plan([link(10, 1), link(10, 1), link(10, 20), link(10, 1), link(10, 30)])
     == "A0 B10 C20 B30 A40"
+}
+
+test "a pinned item waits for its time, and the next item follows it as usual" {
+  expect plan([pinned(0, link(30))]) == "A0"
+  expect plan([pinned(7, link(30))]) == "A7"
+  expect plan([song(100, 10, 80, 90), pinned(95, link(30)), song(100, 12, 80, 90)]) == "A0 B95 A113"
+}
+
+test "a pinned item takes the player that finished last of those that are ready at its time" {
+  expect plan([link(10), pinned(14, link(10, load: 5))]) == "A0 B14"
+  expect plan([link(10), pinned(15, link(10, load: 5))]) == "A0 A15"
+}
+
+test "a pinned item is late if a fade, singing, speech or the players would hold it back" {
+  items: List<Item> = each(
+    [song(100, 10, 80, 90), link(5)],
+    [song(100, 10, 90, 80), link(5)],
+    [link(90), link(5)],
+    [link(100), song(100, 10, 80, 90)],
+    [link(1, 89), link(1, 89), link(1, 89), link(1, 89)],
+  )
+  earlier = items[..items.size - 1]
+  last = Item { ..items[items.size - 1], line: 9 }
+  expect arrange(earlier + [pinned(90, last)])[earlier.size].start == 90
+  expect arrange(earlier + [pinned(89, last)]) fails Late { line: 9, delay: 1 }
+}
+
+test "pins that are out of order are late, and the first late one is named" {
+  news = Item { ..link(10), line: 3 }
+  expect arrange([pinned(50, link(10)), pinned(20, news), pinned(0, link(10))]) fails Late {
+    line: 3,
+    delay: 40,
+  }
 }
 
 // The model plays the night one millisecond at a time, so its times are kept small.
