@@ -10,8 +10,10 @@ pub data Marks { intro_end: Ms, outro_start: Ms, fade_start: Ms } where intro_en
 // A link is speech from start to end.
 pub type Kind = song(Marks) | link
 
-// A pinned item starts at this time, counted from the start of the stream.
-pub type Timing = ordinary | pinned(Ms)
+pub type Timing =
+  | ordinary
+  | pinned(start: Ms)     // It starts at this time, counted from the start of the stream.
+  | filler(min_play: Ms)  // It may be cut or left out, to suit the next pinned item.
 
 // The name of an audio file, as a cue can hold it.
 pub type Audio = Text where is_audio_name(it)
@@ -24,7 +26,7 @@ pub data Item {
   load: Ms,
   timing: Timing = :ordinary,
   line: Size,  // Where its row begins in the playlist.
-} where length > 0, marks_fit(kind, length)
+} where length > 0, marks_fit(kind, length), timing_fits(timing, kind, length)
 
 pub data Mistake { message: Text }
 
@@ -39,12 +41,16 @@ fn marks_fit(kind: Kind, length: Ms) -> Bool {
   }
 }
 
-// Every column has to be there, so that a misspelled heading can't silently drop its marks.
+fn timing_fits(timing: Timing, kind: Kind, length: Ms) -> Bool {
+  if timing is :filler(min_play) { kind is :song(_) and min_play <= length } else { true }
+}
+
+// Each of these has to be there, so that a misspelled heading can't silently drop its marks.
 const columns: List<Text> = [
   "kind", "title", "file", "length", "intro_end", "outro_start", "fade_start", "load",
 ]
 
-const optional_columns: List<Text> = ["start_at"]
+const optional_columns: List<Text> = ["start_at", "min_play"]
 
 // A row of the playlist, with the names of its columns.
 type Row { names: [Text], cells: [Text], line: Size }
@@ -73,11 +79,25 @@ pub fn parse(text: Str, default_load: Ms) -> List<Item> {
       playlist_rules.is_item_of(items[i], names, rows[i + 1], default_load)
     }
 
-    items.push(parse_item(Row { names, cells: reader.row, line: reader.line }, default_load))
+    item = parse_item(Row { names, cells: reader.row, line: reader.line }, default_load)
+    if item.timing is :ordinary { check_no_trailing_fillers(items) }
+    items.push(item)
   }
 
+  check_no_trailing_fillers(items)
   if items.is_empty() { fail Mistake { message: "there are no items" } }
   items
+}
+
+// Only a pinned item can end a run of fillers.
+fn check_no_trailing_fillers(items: [Item]) {
+  claim fails == (items.last()?.timing is some(:filler(_)))
+
+  last_other = items.find_last_where(item => item.timing is not :filler(_))
+  filler = items.get(if last_other is some(at) { at + 1 } else { 0 }) else return
+  fail Mistake {
+    message: "line {filler.line}: a song with min_play has to come directly before a pinned item",
+  }
 }
 
 spec fn is_usable(reader: csv.Reader) -> Bool {
@@ -189,12 +209,19 @@ fn parse_item(row: Row, default_load: Ms) -> Item {
   }
 
   load = time(row, "load") else default_load
-  timing = parse_timing(row)
+  timing = parse_timing(row, kind, length)
   Item { kind, title: cell(row, "title"), audio, length, load, timing, line: row.line }
 }
 
-fn parse_timing(row: Row) -> Timing {
-  if time(row, "start_at") is some(start) { :pinned(start) } else { :ordinary }
+fn parse_timing(row: Row, kind: Kind, length: Ms) -> Timing {
+  start_at = time(row, "start_at")
+  min_play = time(row, "min_play")
+    else return if start_at is some(start) { :pinned(start) } else { :ordinary }
+
+  if kind is :link { fail mistake(row, "a link can't have min_play") }
+  if start_at is not none { fail mistake(row, "a pinned item can't have min_play") }
+  if min_play > length { fail mistake(row, "min_play is longer than the song") }
+  :filler(min_play)
 }
 
 // A blank mark takes the value that allows no overlap.

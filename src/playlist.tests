@@ -1,4 +1,5 @@
 import random
+import ./samples { link, pinned }
 
 const header: Str = "kind,title,file,length,intro_end,outro_start,fade_start,load\n"
 
@@ -131,6 +132,37 @@ test "start_at pins a song or a link, and a blank doesn't" {
 expect problem_with("{timed_header}noon,link,,a,5,,,,") == "line 2: start_at {timecode.expected}"
 expect problem_with("Start_At,{timed_header},,link,,a,5,,,,") == "two columns are named start_at"
 
+const filler_header: Str = "min_play,start_at,{header}"
+const filler_row: Str = "5,,song,,a,10,,,,\n"
+const ordinary_row: Str = ",,song,,a,10,,,,\n"
+const pinned_row: Str = ",60,link,,a,10,,,,\n"
+
+test "min_play makes a filler, from 0 to the song's length" {
+  rows = "0,,song,,a,10,,,,\n\n10,,song,,a,10,,,,\n{pinned_row}"
+  expect parse("{filler_header}{rows}", 2000).map(item => item.timing)
+    == [:filler(0), :filler(10_000), :pinned(60_000)]
+}
+
+test "min_play is a mistake on a link, on a pinned item or above the length" {
+  (row, problem) = each(
+    ("0,,link,,a,10,,,,", "a link can't have min_play"),
+    ("0,30,song,,a,10,,,,", "a pinned item can't have min_play"),
+    ("10.001,,song,,a,10,,,,", "min_play is longer than the song"),
+    ("half,,song,,a,10,,,,", "min_play {timecode.expected}"),
+  )
+  expect problem_with("{filler_header}{row}\n{pinned_row}") == "line 2: {problem}"
+}
+
+test "the first filler that doesn't lead to a pinned item is named, before any later mistake" {
+  earlier = each("{filler_row}{pinned_row}", "{ordinary_row}{ordinary_row}", "\n\n")
+  later = each("", "{ordinary_row}{pinned_row}", "{ordinary_row}nonsense\n")
+  expect problem_with("{filler_header}{earlier}{filler_row.repeat(each(1, 2))}{later}")
+    == "line 4: a song with min_play has to come directly before a pinned item"
+}
+
+expect problem_with("min_play,{header}0,song,,a,10,,,,").starts_with("line 2: a song with min_play")
+expect problem_with("min_play,{filler_header},{pinned_row}") == "two columns are named min_play"
+
 // Returns the item's cells, in the order of `columns` and then `optional_columns`.
 fn cells_of(item: Item) -> List<Text> {
   (kind, marks): (Text, List<Text>) = match item.kind {
@@ -141,7 +173,8 @@ fn cells_of(item: Item) -> List<Text> {
 
   start: List<Text> = [kind, item.title, item.audio, timecode.format(item.length)]
   start_at = if item.timing is :pinned(ms) { timecode.format(ms) } else { "" }
-  start + marks + [timecode.format(item.load), start_at]
+  min_play = if item.timing is :filler(ms) { timecode.format(ms) } else { "" }
+  start + marks + [timecode.format(item.load), start_at, min_play]
 }
 
 // The claims take the library's word for how a file splits into cells.
@@ -156,6 +189,10 @@ test "any playlist is accepted and reads back, with its columns in any order" (
     // Spaces around a cell are dropped, so these names have none.
     items.push(Item { ..item, title: "({item.title})", audio: "({item.audio})", line })
     line += 1 + item.title.count("\n")
+    if item.timing is :filler(_) {
+      items.push(Item { ..pinned(item.length, link(1)), line })
+      line += 1
+    }
   }
 
   headings = columns + optional_columns

@@ -13,6 +13,14 @@ pub spec fn is_playlist_of(items: [Item], text: [u8], default_load: Int) -> Bool
     and hides_no_rows(rows[0])
     and has_columns(names_in(rows[0]))
     and are_items_of(items, names_in(rows[0]), rows[1..], default_load)
+    and fillers_lead_to_pins(items)
+}
+
+// Every filler is followed by another, or by a pinned item.
+pub spec fn fillers_lead_to_pins(items: [Item]) -> Bool {
+  every i in 0..items.size {
+    if items[i].timing is :filler(_) { i + 1 < items.size and items[i + 1].timing is not :ordinary }
+  }
 }
 
 // Its quotes and line endings are well formed.
@@ -37,6 +45,7 @@ pub spec fn has_columns(names: [List<u8>]) -> Bool {
     and has_one(names, "fade_start")
     and has_one(names, "load")
     and has_at_most_one(names, "start_at")
+    and has_at_most_one(names, "min_play")
 }
 
 pub spec fn has_one(names: [List<u8>], column: [u8]) -> Bool {
@@ -78,6 +87,7 @@ pub spec fn is_item_of(item: Item, names: [List<u8>], row: [List<u8>], default_l
   outro_start = cell(names, row, "outro_start")
   fade_start = cell(names, row, "fade_start")
   start_at = cell(names, row, "start_at")
+  min_play = cell(names, row, "min_play")
 
   row.size == names.size
     and hides_no_rows(row)
@@ -93,8 +103,9 @@ pub spec fn is_item_of(item: Item, names: [List<u8>], row: [List<u8>], default_l
       :link => kind == "link" and intro_end == "" and outro_start == "" and fade_start == ""
     }
     and match item.timing {
-      :ordinary => start_at == ""
-      :pinned(start) => timecode.meaning(start_at) == some(start)
+      :ordinary => start_at == "" and min_play == ""
+      :pinned(start) => timecode.meaning(start_at) == some(start) and min_play == ""
+      :filler(least) => start_at == "" and timecode.meaning(min_play) == some(least)
     }
 }
 

@@ -13,7 +13,9 @@ pub fn link(length: Ms, load: Ms = 0) -> Item {
 
 pub fn pinned(start: Ms, item: Item) -> Item { Item { ..item, timing: :pinned(start) } }
 
-// Generated items are nearly always pinned too early to make a night.
+pub fn filler(min_play: Ms, item: Item) -> Item { Item { ..item, timing: :filler(min_play) } }
+
+// Generated items are nearly always pinned too early to make a night, or have a stray filler.
 pub fn ordinary(items: [Item]) -> List<Item> {
   items.map(item => Item { ..item, timing: :ordinary })
 }

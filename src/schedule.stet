@@ -31,7 +31,7 @@ pub fn arrange(items: [Item]) -> List<Slot> {
   for item in items {
     earliest = desk.earliest_start(item)
     match item.timing {
-      :ordinary => desk.place(desk.slot_at(earliest, item))
+      :ordinary | :filler(_) => desk.place(desk.slot_at(earliest, item))
       :pinned(start) => {
         if earliest > start { fail Late { line: item.line, delay: earliest - start } }
         desk.place(desk.slot_at(start, item))
