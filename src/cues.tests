@@ -3,7 +3,7 @@ import ./playlist { Item }
 import ./samples { link, ordinary, pinned, song }
 
 test "an overlap is written as a delay that's shorter than the item before it" {
-  files = encode(schedule.arrange([song(100, 10, 80, 90), link(30), song(200, 12, 80, 90)]))
+  files = encode(schedule.arrange([song(100, 10, 80, 90), link(30), song(200, 12, 80, 90)]).slots)
   expect files.map(file => file.name) == ["hour-01.cue"]
 
   // The checksum was worked out with zlib.
@@ -35,7 +35,7 @@ test "with no overlaps, the new writer's files are the old writer's" (
 }
 
 fn expect_to_read_back(items: [Item]) {
-  slots = schedule.arrange(items)
+  slots = schedule.arrange(items).slots
   expect Legacy.read_timeline(encode(slots)) == slots.map(slot => Entry {
     start: slot.start,
     player: slot.player,
@@ -49,7 +49,7 @@ test "the old reader finds every item where it was put" (first: Item, others: Li
 }
 
 test "a file's name has to suit every one of its cues" {
-  files = encode(schedule.arrange([link(3_599_999), link(1), link(1), link(1)]))
+  files = encode(schedule.arrange([link(3_599_999), link(1), link(1), link(1)]).slots)
   var entries = Legacy.read_timeline(files)
   expect check_names(files, entries) succeeds
 

@@ -28,6 +28,20 @@ pub data Item {
   line: Size,  // Where its row begins in the playlist.
 } where length > 0, marks_fit(kind, length), timing_fits(timing, kind, length)
 
+// Returns the item as it's played if it stops at `length`. Any later mark moves to there.
+pub fn Item.cut_to(self, length: Ms) -> Item {
+  kind: Kind = match @kind {
+    :song(marks) => :song(Marks {
+      intro_end: min(marks.intro_end, length),
+      outro_start: min(marks.outro_start, length),
+      fade_start: min(marks.fade_start, length),
+    })
+    :link => :link
+  }
+
+  Item { ..self, kind, length }
+}
+
 pub data Mistake { message: Text }
 
 fn is_audio_name(name: Str) -> Bool {

@@ -2,6 +2,7 @@
 import ./cues
 import ./legacy { CueFile, Entry, Legacy }
 import ./playlist { Item }
+import ./playlist_rules
 import ./proofread
 import ./rules
 import ./running_order { DeadAir }
@@ -28,7 +29,7 @@ pub data Disagreement { detail: Text }
 
 pub fn prepare(items: [Item]) -> Playout {
   require not items.is_empty()
-  claim if succeeds { result.slots.map(slot => slot.item) == items }
+  proved require playlist_rules.fillers_lead_to_pins(items)
   claim if succeeds {
     result.running_order == running_order.text(result.slots, result.dead_air)
   }
@@ -42,7 +43,7 @@ pub fn prepare(items: [Item]) -> Playout {
     }
   }
 
-  slots = schedule.arrange(items)
+  slots = schedule.arrange(items).slots
   cue_files = cues.encode(slots)
   entries = Legacy.read_timeline(cue_files) catch e { fail Disagreement { detail: e.message() } }
 

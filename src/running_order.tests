@@ -7,7 +7,7 @@ test "the running order shows each item, and the dead air" {
     link(5001),
     song(20_000, 20_000, 20_000, 20_000),
     link(1000, load: 20_000),
-  ])
+  ]).slots
 
   expect text(slots, dead_air(slots)) == """
     Running order: 4 items in 0:01:56.001, with 0:00:05.001 of dead air
@@ -28,19 +28,19 @@ test "a fade that outlasts the later items isn't dead air, and ends the night" {
     link(5, load: 20),
     link(5, load: 20),
     link(5, load: 20),
-  ])
+  ]).slots
   expect slots[3].start > slots[2].end()
   expect summary(slots, dead_air(slots)) == "4 items in 0:00:00.100, with no dead air"
 }
 
 test "a title can't add a line" {
-  slots = schedule.arrange([Item { ..link(5), title: "a\n2  0:00:00.000\u{1b}[2J" }])
+  slots = schedule.arrange([Item { ..link(5), title: "a\n2  0:00:00.000\u{1b}[2J" }]).slots
   expect text(slots, []).lines().size == 4 and not text(slots, []).has(0x1b)
 }
 
 test "one long title doesn't lengthen every row" {
   items = [Item { ..link(5), title: "x".repeat(10_000) }] + List.filled(100, link(5))
-  expect text(schedule.arrange(items), []).size < 50_000
+  expect text(schedule.arrange(items).slots, []).size < 50_000
 }
 
 expect shortened("x".repeat(200)) == "x".repeat(200)
@@ -53,7 +53,7 @@ test "the dead air is every millisecond in which nothing plays" (
 ) {
   slots = schedule.arrange(
     sizes.first_items(20).map(((fade, tail, load)) => song(1 + fade + tail, 0, 0, fade, 3 * load))
-  )
+  ).slots
   gaps = dead_air(slots)
   for now in 0..(slots.last()?.start else 0) {
     is_silent = not slots.any(slot => slot.start <= now < slot.start + slot.item.length)
@@ -68,7 +68,7 @@ test "the running order grows no faster than the playlist, whatever is in its ce
 ) {
   long = Item { ..odd, title: odd.title.repeat(1000), audio: odd.audio.repeat(1000) }
   items = ordinary([long] + others) + List.filled(100, link(5))
-  slots = schedule.arrange(items)
+  slots = schedule.arrange(items).slots
 
   // A byte that can't be shown becomes three.
   limit = items.sum(item => 1000 + 3 * (item.title.size + item.audio.size))

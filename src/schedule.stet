@@ -1,6 +1,7 @@
-// Decides when each item starts, and on which player.
+// Decides when each item starts, on which player, and how much of each filler is played.
 import ./legacy { Player }
 import ./playlist { Item }
+import ./playlist_rules
 import ./rules
 import ./timecode { Ms }
 
@@ -11,40 +12,57 @@ pub data Slot { item: Item, player: Player, start: Time }
 
 pub fn Slot.end(self) -> Time { @start + @item.length }
 
+// A filler that's cut to this length, or left out if there's none.
+pub data Change { filler: Item, cut_to: Ms? }
+
+pub data Schedule { slots: List<Slot>, changes: List<Change> }
+
 // The pinned item on this line of the playlist can't start until `delay` after its time.
 pub data Late { line: Size, delay: Time }
 
 // Takes the items in order, and starts each at its pinned time, or else as early as the rules
 // allow.
-pub fn arrange(items: [Item]) -> List<Slot> {
+pub fn arrange(items: [Item]) -> Schedule {
+  proved require playlist_rules.fillers_lead_to_pins(items)
   claim if succeeds {
-    result.map(slot => slot.item) == items
-      and rules.speech_is_clear(result)
-      and rules.players_have_time(result)
-      and rules.waits_its_turn(result)
-      and rules.has_no_needless_silence(result)
-      and rules.starts_are_earliest(result)
-      and rules.pins_are_on_time(result)
+    rules.speech_is_clear(result.slots)
+      and rules.players_have_time(result.slots)
+      and rules.waits_its_turn(result.slots)
+      and rules.has_no_needless_silence(result.slots)
+      and rules.starts_are_earliest(result.slots)
+      and rules.pins_are_on_time(result.slots)
   }
 
-  var desk = Desk {}
-  for item in items {
+  var desk = Desk {}, slots = List<Slot>(), changes = List<Change>(), next_pin = 0
+  for at, item in items {
     earliest = desk.earliest_start(item)
-    match item.timing {
-      :ordinary | :filler(_) => desk.place(desk.slot_at(earliest, item))
+    slot = match item.timing {
+      :ordinary => desk.slot_at(earliest, item)
       :pinned(start) => {
+        // A filler is only played if it leaves this item on time, so none is to blame.
         if earliest > start { fail Late { line: item.line, delay: earliest - start } }
-        desk.place(desk.slot_at(start, item))
+        desk.slot_at(start, item)
+      }
+      :filler(min_play) => {
+        // The search is made once for each run of fillers, however long that is.
+        while next_pin < at or items[next_pin].timing is :filler(_) { next_pin += 1 }
+        played = desk.fit(desk.slot_at(earliest, item), min_play, items[next_pin])
+        length = played?.item.length
+        if length != item.length { changes.push(Change { filler: item, cut_to: length }) }
+        played else continue
       }
     }
+
+    desk.place(slot)
+    slots.push(slot)
   }
 
-  desk.slots
+  Schedule { slots, changes }
 }
 
-// The night so far, and what it means for the next item.
+// What the night so far means for the next item. It's cheap to copy, so a filler can be tried out.
 type Desk {
-  slots: List<Slot> = [],
+  slots: ProofOnly<List<Slot>> = proof_only([]),
   held_until: Time = 0,  // The last item has started, and every song has reached its fade.
   singing_until: Time = 0,
   speech_until: Time = 0,
@@ -87,7 +105,7 @@ type Desk {
     }
   }
 
-fn Desk.place(edit self, take slot: Slot) {
+fn Desk.place(edit self, slot: Slot) {
   claim @slots == old @slots + [slot]
 
   match slot.item.kind {
@@ -102,7 +120,30 @@ fn Desk.place(edit self, take slot: Slot) {
   }
 
   @finishes[Int(slot.player)] = slot.end()
-  @slots.push(slot)
+  @slots = proof_only(@slots + [slot])
+}
+
+// Given a filler's slot as an ordinary song, returns what's played of it before the pinned item.
+fn Desk.fit(self, whole: Slot, min_play: Ms, pinned: Item) -> Slot? {
+  :pinned(due) = pinned.timing else panic("fillers lead to a pinned item")
+  if whole.start >= due or @plays_up_to(due) { return none }
+  if @is_ready_after(whole, pinned, due) { return whole }
+
+  length = due - whole.start
+  if not (min_play <= length < whole.item.length) { return none }
+  cut = Slot { ..whole, item: whole.item.cut_to(length) }
+  if @is_ready_after(cut, pinned, due) { cut } else { none }
+}
+
+fn Desk.plays_up_to(self, time: Time) -> Bool {
+  @finishes.any(finish => finish is some(end) and end >= time)
+}
+
+// Whether the item could start at `due` if this slot were played first.
+fn Desk.is_ready_after(self, slot: Slot, item: Item, due: Time) -> Bool {
+  var trial = copy self
+  trial.place(slot)
+  trial.earliest_start(item) <= due
 }
 
 fn Desk.slot_at(self, start: Time, item: Item) -> Slot {

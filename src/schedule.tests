@@ -1,8 +1,8 @@
-import ./samples { link, pinned, song }
+import ./samples { filler, link, pinned, song }
 
 // Returns each item's player and start, as in "A0 B90".
 fn plan(items: [Item]) -> Text {
-  arrange(items).map(slot => "{slot.player.letter()}{slot.start}").join(" ")
+  arrange(items).slots.map(slot => "{slot.player.letter()}{slot.start}").join(" ")
 }
 
 expect plan([]) == ""
@@ -69,7 +69,7 @@ test "a pinned item is late if a fade, singing, speech or the players would hold
   )
   earlier = items[..items.size - 1]
   last = Item { ..items[items.size - 1], line: 9 }
-  expect arrange(earlier + [pinned(90, last)])[earlier.size].start == 90
+  expect arrange(earlier + [pinned(90, last)]).slots[earlier.size].start == 90
   expect arrange(earlier + [pinned(89, last)]) fails Late { line: 9, delay: 1 }
 }
 
@@ -79,6 +79,63 @@ test "pins that are out of order are late, and the first late one is named" {
     line: 3,
     delay: 40,
   }
+}
+
+// Returns the plan, and then how much is played of each filler that isn't played whole.
+fn filled(items: [Item]) -> Text {
+  "{plan(items)} {arrange(items).changes.map(change => change.cut_to else 0)}"
+}
+
+fn news(start: Ms, load: Ms = 0) -> Item { pinned(start, link(10, load)) }
+
+const bed = filler(0, song(300, 300, 300, 300))
+
+test "a filler is left out if it wouldn't start before the pinned time" {
+  expect filled([bed, news(0)]) == "A0 [0]"
+  expect filled([bed, news(1)]) == "A0 A1 [1]"
+
+  slow = filler(0, song(300, 0, 0, 0, load: 9))
+  expect filled([link(1, 9), link(1, 9), link(1, 9), slow, news(10)]) == "A0 B1 C2 C10 [0]"
+}
+
+test "a filler is left out if any earlier item plays up to the pinned time" {
+  night = [song(100, 0, 10, 10), song(10, 0, 10, 10), bed]
+  expect filled(night + [news(100)]) == "A0 B10 A100 [0]"
+  expect filled(night + [news(101)]) == "A0 B10 B20 B101 [81]"
+}
+
+test "a filler is played whole if its fade and its singing let the pinned item start" {
+  late_fade = filler(0, song(100, 10, 80, 90))
+  late_singing = filler(0, song(100, 10, 90, 80))
+  expect filled([each(late_fade, late_singing), news(90)]) == "A0 B90 []"
+  expect filled([each(late_fade, late_singing), news(89)]) == "A0 A89 [89]"
+  expect filled([late_singing, pinned(80, song(10, 0, 10, 10))]) == "A0 B80 []"
+}
+
+test "a filler is only cut if that leaves its min_play, or else the next one is tried" {
+  expect filled([filler(50, song(100, 0, 100, 100)), bed, news(50)]) == "A0 A50 [50, 0]"
+  expect filled([filler(51, song(100, 0, 100, 100)), bed, news(50)]) == "A0 A50 [0, 50]"
+}
+
+test "a filler gives way if it would take the only player that could load the pinned item" {
+  night = [song(50, 0, 1, 1), song(48, 0, 1, 1, load: 2), filler(0, song(each(58, 70), 0, 1, 1))]
+  expect filled(night + [news(60, load: 11)]) == "A0 B1 C2 B60 []"
+  expect filled(night + [news(60, load: 12)]) == "A0 B1 C60 [0]"
+}
+
+test "a cut song's later marks move to the cut" {
+  (length, played) =
+    each((85, song(85, 10, 80, 85)), (50, song(50, 10, 50, 50)), (5, song(5, 5, 5, 5)))
+  expect arrange([filler(0, song(100, 10, 80, 90)), news(length)]).slots[0].item
+    == filler(0, played)
+}
+
+test "each run of fillers fills up to its own pinned item" {
+  expect filled([bed, bed, news(50), bed, news(200)]) == "A0 A50 B50 B200 [50, 0, 150]"
+}
+
+test "a late item's delay leaves out its fillers" {
+  expect arrange([song(100, 0, 100, 10), bed, news(95)]) fails Late { delay: 5, .. }
 }
 
 // The model plays the night one millisecond at a time, so its times are kept small.
@@ -122,7 +179,7 @@ fn is_allowed(earlier: [Slot], item: Item, start: Int, player: Player) -> Bool {
 
 test "each item starts at the first millisecond that the rules allow" (sketches: List<Sketch>) {
   items = sketches.first_items(30).map(sketch => sketch.item())
-  slots = arrange(items)
+  slots = arrange(items).slots
   expect slots.map(slot => slot.item) == items
   for at, slot in slots {
     expect is_allowed(slots[..at], slot.item, slot.start, slot.player)
