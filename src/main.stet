@@ -27,8 +27,9 @@ claim before cue_folder.save(target, night) {
       and target == folder.path()
       and timecode.meaning(write.load) is some(default_load)
       and any io.read_text(source, _) returned text {
-        source == file.path()
-          and playlist_rules.is_playlist_of(night.slots.map(slot => slot.item), text, default_load)
+        source == file.path() and any playout.prepare(items) returned prepared {
+          prepared == night and playlist_rules.is_playlist_of(items, text, default_load)
+        }
       }
   }
 }
@@ -104,11 +105,11 @@ fn warn_of_dead_air(gaps: [DeadAir], slots: [Slot]) {
 }
 
 fn write_night(file: cli.File, folder: cli.File, options: Write) {
-  // It only reports success once the night is saved, and then gives that night's summary.
+  // It only reports success once the night is saved, and then gives that night's notes and summary.
   claim if succeeds { print returned _ }
   claim before print(report) {
     any cue_folder.save(_, saved) returned _ {
-      report.starts_with("Wrote {running_order.summary(saved.slots, saved.dead_air)}.")
+      report.starts_with("{saved.notes}Wrote {running_order.summary(saved.slots, saved.dead_air)}.")
     }
   }
 
@@ -134,7 +135,8 @@ fn write_night(file: cli.File, folder: cli.File, options: Write) {
     fail Failure { fault: :cant_write, message: "{folder.text()}: {e}" }
   }
 
-  print("Wrote {running_order.summary(night.slots, night.dead_air)}. The old reader agrees.\n")
+  summary = running_order.summary(night.slots, night.dead_air)
+  print("{night.notes}Wrote {summary}. The old reader agrees.\n")
 }
 
 fn show_timeline(folder: cli.File) {

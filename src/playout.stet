@@ -6,11 +6,13 @@ import ./playlist_rules
 import ./proofread
 import ./rules
 import ./running_order { DeadAir }
-import ./schedule { Slot }
+import ./schedule { Change, Schedule, Slot }
 
 // Only `prepare` makes one of these, so its files have been through the old reader.
 pub type Playout {
   pub readonly slots: List<Slot>,
+  pub readonly changes: List<Change>,
+  pub readonly notes: Text,  // A line for each of the changes.
   pub readonly dead_air: List<DeadAir>,
   pub readonly cue_files: List<CueFile>,
   pub readonly running_order: Text,
@@ -22,7 +24,7 @@ pub type Playout {
   claim rules.starts_are_earliest(@slots)
   claim rules.pins_are_on_time(@slots)
   claim rules.is_dead_air_of(@dead_air, @slots)
-  claim rules.lists_dead_air(@running_order, @dead_air)
+  claim rules.lists_dead_air(rules.above_notes(@running_order, @notes), @dead_air)
 
 // The old reader didn't find what the new writer meant or printed, so one of them has a bug.
 pub data Disagreement { detail: Text }
@@ -31,7 +33,10 @@ pub fn prepare(items: [Item]) -> Playout {
   require not items.is_empty()
   proved require playlist_rules.fillers_lead_to_pins(items)
   claim if succeeds {
-    result.running_order == running_order.text(result.slots, result.dead_air)
+    result.notes == running_order.notes(result.changes)
+      and result.running_order
+        == running_order.text(result.slots, result.dead_air)
+          + if result.notes == "" { "" } else { "\n{result.notes}" }
   }
 
   claim if succeeds {
@@ -39,11 +44,11 @@ pub fn prepare(items: [Item]) -> Playout {
       files == result.cue_files
         and rules.is_timeline_of(found, result.slots)
         and rules.are_filed_by_hour(files, found)
-        and rules.lists_items(result.running_order, found)
+        and rules.lists_items(rules.above_notes(result.running_order, result.notes), found)
     }
   }
 
-  slots = schedule.arrange(items).slots
+  Schedule { slots, changes } = schedule.arrange(items)
   cue_files = cues.encode(slots)
   entries = Legacy.read_timeline(cue_files) catch e { fail Disagreement { detail: e.message() } }
 
@@ -58,10 +63,13 @@ pub fn prepare(items: [Item]) -> Playout {
   cues.check_names(cue_files, entries) catch e { fail Disagreement { detail: e.message() } }
 
   dead_air = running_order.dead_air(slots)
-  printed = running_order.text(slots, dead_air)
+  var printed = running_order.text(slots, dead_air)
   proofread.check(printed, entries, dead_air) catch e { fail Disagreement { detail: e.detail } }
 
-  Playout { running_order: printed, slots, dead_air, cue_files }
+  notes = running_order.notes(changes)
+  if notes != "" { printed.add("\n{notes}") }
+
+  Playout { running_order: printed, slots, changes, notes, dead_air, cue_files }
 }
 
 fn agree(entry: Entry, slot: Slot) -> Bool {

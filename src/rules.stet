@@ -161,6 +161,11 @@ pub spec fn is_named_for(file: CueFile, entry: Entry) -> Bool {
   file.name == "hour-{(entry.start / 3_600_000 + 1).zero_pad(2)}.cue"
 }
 
+// The running order without the notes at its end, or the blank line before them.
+pub spec fn above_notes(text: [u8], notes: [u8]) -> [u8] {
+  if 0 < notes.size < text.size { text[..text.size - notes.size - 1] } else { text }
+}
+
 // The running order has a row for each entry, in order, and for no other item.
 pub spec fn lists_items(text: [u8], entries: [Entry]) -> Bool {
   rows = rows_of(text).filter(row => not is_dead_air_row(row))

@@ -1,7 +1,8 @@
 // The night as the presenters read it.
+import printf
 import unicode
 import ./rules
-import ./schedule { Slot, Time }
+import ./schedule { Change, Slot, Time }
 import ./timecode
 
 // Every row is as wide as the longest title, so one without a limit could fill the disk.
@@ -57,6 +58,18 @@ pub fn summary(slots: [Slot], gaps: [DeadAir]) -> Text {
   "{slots.size.with_noun("item", "items")} in {timecode.format(end)}, with {ending}"
 }
 
+// Returns a line for each filler that's cut or left out.
+pub fn notes(changes: [Change]) -> Text { changes.map(change => note(change)).join("") }
+
+fn note(change: Change) -> Text {
+  filler = "{printf.replace_control_chars(change.filler.audio)} (line {change.filler.line})"
+  match change.cut_to {
+    some(length) => "Cut {filler} to {timecode.format(length)}.\n"
+    none => "Left out {filler}.\n"
+  }
+}
+
+// Returns the summary and the table. Any notes go below them.
 pub fn text(slots: [Slot], gaps: [DeadAir]) -> Text {
   gap_before = Map.of(gaps, gap => (gap.before, gap))
   var rows: List<List<Text>> = [
