@@ -1,3 +1,4 @@
+import ./playlist { Marks }
 import ./samples { filler, link, pinned, song }
 
 // Returns each item's player and start, as in "A0 B90".
@@ -187,4 +188,93 @@ test "each item starts at the first millisecond that the rules allow" (sketches:
       expect not Player.all.any(player => is_allowed(slots[..at], slot.item, start, player))
     }
   }
+}
+
+// The rest is a model of pins and fillers, written from the ticket's words.
+fn fits_at(earlier: [Slot], item: Item, start: Int) -> Bool {
+  Player.all.any(player => is_allowed(earlier, item, start, player))
+}
+
+fn first_start(earlier: [Slot], item: Item) -> Time {
+  var start = earlier.last()?.start else 0
+  while not fits_at(earlier, item, start) { start += 1 }
+  start
+}
+
+fn slot_from(earlier: [Slot], item: Item, start: Time) -> Slot {
+  player = Player.all
+      .filter(player => is_allowed(earlier, item, start, player))
+      .min_by(player => -(earlier.last_where(slot => slot.player == player)?.end() else 0))
+    else panic("it fits there")
+  Slot { item, player, start }
+}
+
+fn model_filler(earlier: [Slot], item: Item, min_play: Ms, pin: Item, due: Ms) -> Slot? {
+  whole = slot_from(earlier, item, first_start(earlier, item))
+  if not (whole.start < due) or earlier.any(slot => slot.end() >= due) { return none }
+  if fits_at(earlier + [whole], pin, due) { return whole }
+
+  length = due - whole.start
+  :song(marks) = item.kind else panic("a filler is a song")
+  if length < item.length and length >= min_play {
+    moved = [marks.intro_end, marks.outro_start, marks.fade_start].map(at => min(at, length))
+    kind: playlist.Kind =
+      :song(Marks { intro_end: moved[0], outro_start: moved[1], fade_start: moved[2] })
+    cut = Slot { ..whole, item: Item { ..item, kind, length } }
+    if fits_at(earlier + [cut], pin, due) { return cut }
+  }
+
+  none
+}
+
+fn lateness_of(items: [Item]) -> Late? {
+  _ = arrange(items) catch late { return late }
+  none
+}
+
+// Some ordinary items, some fillers with their min_play in sixths, and a pinned item.
+data Segment {
+  lead: List<Sketch>,
+  fillers: List<(Sketch, Short)>,
+  pin: Sketch,
+  slack: (Short, Short),
+}
+
+test "pins and fillers are scheduled as the ticket says" (
+  segments: List<Segment>,
+  lateness: Short,
+) {
+  var items = List<Item>(), slots = List<Slot>(), changes = List<Change>()
+  for segment in segments.first_items(4) {
+    for sketch in segment.lead.first_items(2) {
+      items.push(sketch.item())
+      slots.push(slot_from(slots, sketch.item(), first_start(slots, sketch.item())))
+    }
+
+    pin = Item { ..segment.pin.item(), line: items.size }
+    soonest = first_start(slots, pin)
+    due = soonest + segment.slack.0 * segment.slack.1
+    for (sketch, sixths) in segment.fillers.first_items(5) {
+      whole = Sketch { ..sketch, is_link: false }.item()
+      min_play = whole.length * sixths / 6
+      item = filler(min_play, whole)
+      items.push(item)
+      played = model_filler(slots, item, min_play, pin, due)
+      if played?.item != item {
+        changes.push(Change { filler: item, cut_to: played?.item.length })
+      }
+
+      if played is some(slot) { slots.push(slot) }
+    }
+
+    if 0 < lateness <= soonest {
+      expect lateness_of(items + [pinned(soonest - lateness, pin)])
+        == Late { line: pin.line, delay: lateness }
+    }
+
+    items.push(pinned(due, pin))
+    slots.push(slot_from(slots, pinned(due, pin), due))
+  }
+
+  expect arrange(items) == Schedule { slots, changes }
 }

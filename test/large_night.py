@@ -1,6 +1,7 @@
 #!/usr/bin/env python3
 """Gives the built program, $PROGRAM, about a year of radio, and checks the rules on the files that
-it leaves. The cue files are decoded here too, sharing no code with the program."""
+it leaves. Then it does the same for as many items with pins and fillers. The cue files are decoded
+here too, sharing no code with the program."""
 import csv, os, pathlib, random, re, subprocess, sys, zlib
 
 COUNT = int(sys.argv[1]) if len(sys.argv) > 1 else 200_000
@@ -22,17 +23,44 @@ def make_item(rng, number):
     return item | {"kind": "song", "length": length} | marks
 
 
+def make_brief_item(rng, number, kind):
+    length = rng.randint(1, 200)
+    item = {"title": "Title", "file": f"audio/{number}.wav", "load": rng.randrange(100), "kind": kind, "length": length}
+    if kind == "link":
+        return item
+    intro, outro = sorted(rng.randint(0, length) for _ in range(2))
+    return item | {"intro_end": intro, "outro_start": outro, "fade_start": rng.randint(0, length)}
+
+
+def make_pinned_night(rng):
+    """The items are brief, since a pin is under 100 hours. The last half is one run of fillers."""
+    items, due = [], 0
+    while len(items) < COUNT:
+        due += 200  # By now, everything up to the last pinned item has ended.
+        for _ in range(rng.randrange(3)):
+            items.append(make_brief_item(rng, len(items), rng.choice(["song", "link"])))
+            due += items[-1]["load"] + items[-1]["length"]
+        for _ in range(rng.randrange(8) if len(items) < COUNT // 2 else COUNT // 2):
+            song = make_brief_item(rng, len(items), "song")
+            items.append(song | {"min_play": rng.randint(0, song["length"])})
+        pin = make_brief_item(rng, len(items), rng.choice(["song", "link"]))
+        due += pin["load"] + rng.randrange(100)
+        items.append(pin | {"start_at": due})
+    return items
+
+
 def write_playlist(items):
     with open("night.csv", "w", newline="") as file:
-        writer = csv.DictWriter(file, "kind title file length intro_end outro_start fade_start load".split())
+        columns = "kind title file length intro_end outro_start fade_start load start_at min_play"
+        writer = csv.DictWriter(file, columns.split())
         writer.writeheader()
         for item in items:
             writer.writerow({k: v if isinstance(v, str) else f"{v // 1000}.{v % 1000:03}" for k, v in item.items()})
 
 
-def decode_cues():
+def decode_cues(folder):
     entries, start, checksum = [], 0, 0
-    for hour, path in sorted((int(path.stem[5:]), path) for path in pathlib.Path("out").glob("*.cue")):
+    for hour, path in sorted((int(path.stem[5:]), path) for path in pathlib.Path(folder).glob("*.cue")):
         data = path.read_bytes()
         assert int(data[-9:], 16) == zlib.crc32(data[:-9], checksum), path
         checksum = zlib.crc32(data, checksum)
@@ -49,11 +77,30 @@ def read_table(text):
     return [(to_ms(start), to_ms(end), player, name) for start, end, player, name in rows]
 
 
+def apply_notes(items, notes):
+    """Returns the items as they should be played, given what was said about the fillers."""
+    played, last_line = dict(enumerate(items, 2)), 0
+    for note in notes:
+        found = re.fullmatch(rf"Cut (\S+) \(line (\d+)\) to ({TIME})\.|Left out (\S+) \(line (\d+)\)\.", note)
+        name, line, *cut_to = filter(None, found.groups())
+        item = played[int(line)]
+        assert name == item["file"] and "min_play" in item and int(line) > last_line, note
+        last_line = int(line)
+        if cut_to:
+            length = to_ms(cut_to[0])
+            assert item["min_play"] <= length < item["length"], note
+            played[last_line] = item | {k: min(item[k], length) for k in ["length", "intro_end", "outro_start"]}
+        else:
+            del played[last_line]
+    return list(played.values())
+
+
 def check_rules(items, entries):
     """Returns when each item's voice is heard."""
     voices, finishes = [], {}
     for item, (start, end, player, name) in zip(items, entries, strict=True):
         assert (name, end - start) == (item["file"], item["length"])
+        assert start == item.get("start_at", start), name
         assert player not in finishes or finishes[player] + item["load"] <= start, name
         finishes[player] = end
         if item["kind"] == "link":
@@ -77,9 +124,10 @@ def find_silences(entries):
     return silences
 
 
-def read_warning(line):
-    pattern = rf"segue: warning: ({TIME}) of dead air at ({TIME}), while item (\d+) loads"
-    length, start, number = re.fullmatch(pattern, line).groups()
+def read_warning(line, items):
+    pattern = rf"segue: warning: ({TIME}) of dead air at ({TIME}), while item (\d+) (.*)"
+    length, start, number, cause = re.fullmatch(pattern, line).groups()
+    assert cause == ("waits for its time" if "start_at" in items[int(number) - 1] else "loads"), line
     return to_ms(start), to_ms(start) + to_ms(length), int(number)
 
 
@@ -97,18 +145,29 @@ def run(*arguments):
     return subprocess.run([os.environ["PROGRAM"], *arguments], check=True, capture_output=True, text=True)
 
 
+def check_night(listed, folder):
+    """Returns the notes about fillers."""
+    write_playlist(listed)
+    result = run("write", "night.csv", folder)
+    *notes, report = result.stdout.splitlines()
+    items = apply_notes(listed, notes)
+    assert report.startswith(f"Wrote {len(items):,} items "), report
+
+    entries = decode_cues(folder)
+    running_order = pathlib.Path(folder, "running-order.txt").read_text()
+    assert read_table(running_order) == entries
+    assert read_table(run("timeline", folder).stdout) == entries
+    assert [part.splitlines() for part in running_order.split("\n\n")[2:]] == ([notes] if notes else [])
+    voices = check_rules(items, entries)
+    assert read_voices(running_order) == voices
+
+    silences = find_silences(entries)
+    assert 0 < len(silences) == running_order.count("DEAD AIR")
+    warnings = [read_warning(line, items) for line in result.stderr.splitlines()]
+    assert read_dead_air(running_order) == silences == warnings
+    return notes
+
+
 rng = random.Random(1)
-items = [make_item(rng, number) for number in range(COUNT)]
-write_playlist(items)
-warnings = run("write", "night.csv", "out").stderr.splitlines()
-
-entries = decode_cues()
-running_order = pathlib.Path("out/running-order.txt").read_text()
-assert read_table(running_order) == entries
-assert read_table(run("timeline", "out").stdout) == entries
-voices = check_rules(items, entries)
-assert read_voices(running_order) == voices
-
-silences = find_silences(entries)
-assert 0 < len(silences) == running_order.count("DEAD AIR")
-assert read_dead_air(running_order) == silences == [read_warning(line) for line in warnings]
+assert check_night([make_item(rng, number) for number in range(COUNT)], "year") == []
+assert {note.split()[0] for note in check_night(make_pinned_night(rng), "pinned")} == {"Cut", "Left"}
