@@ -93,7 +93,26 @@ pub fn parse(text: Str, default_load: Ms) -> List<Item> {
       playlist_rules.is_item_of(items[i], names, rows[i + 1], default_load)
     }
 
+    invariant every i in 1..items.size {
+      if items[i - 1].timing is :filler(_) { items[i].timing is not :ordinary }
+    }
+
     item = parse_item(Row { names, cells: reader.row, line: reader.line }, default_load)
+
+    // Any other reading of the file gives these rows the same timings, so it has the same mistake.
+    prove every playlist: List<Item> {
+      if playlist_rules.is_playlist_of(playlist, text, default_load) and items.size > 0 {
+        items.size < playlist.size
+          and playlist[items.size].timing == item.timing
+          and playlist[items.size - 1].timing == items[items.size - 1].timing
+      }
+    } by {
+      at = items.size
+      prove rows[at + 1] == reader.row
+      playlist_rules.has_one_timing(playlist[at], item, names, rows[at + 1], default_load)
+      playlist_rules.has_one_timing(playlist[at - 1], items[at - 1], names, rows[at], default_load)
+    }
+
     if item.timing is :ordinary { check_no_trailing_fillers(items) }
     items.push(item)
   }

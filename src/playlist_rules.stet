@@ -109,6 +109,11 @@ pub spec fn is_item_of(item: Item, names: [List<u8>], row: [List<u8>], default_l
     }
 }
 
+pub proof fn has_one_timing(a: Item, b: Item, names: [List<u8>], row: [List<u8>], load: Int) {
+  require is_item_of(a, names, row, load), is_item_of(b, names, row, load)
+  claim a.timing == b.timing
+}
+
 spec fn is_time(ms: Int, text: [u8], if_blank: Int) -> Bool {
   if text == "" { ms == if_blank } else { timecode.meaning(text) == some(ms) }
 }

@@ -1,5 +1,6 @@
 // Turns a playlist into a night's files, and has the old reader check them.
 import ./cues
+import ./filler_rules
 import ./legacy { CueFile, Entry, Legacy }
 import ./playlist { Item }
 import ./playlist_rules
@@ -32,6 +33,10 @@ pub data Disagreement { detail: Text }
 pub fn prepare(items: [Item]) -> Playout {
   require not items.is_empty()
   proved require playlist_rules.fillers_lead_to_pins(items)
+  claim if succeeds {
+    filler_rules.is_night_of(items, items.size, result.slots, result.changes)
+  }
+
   claim if succeeds {
     result.notes == running_order.notes(result.changes)
       and result.running_order

@@ -7,7 +7,7 @@ import ./running_order { DeadAir }
 import ./schedule { Slot }
 import ./timecode
 
-spec fn end_of(slot: Slot) -> Int { slot.start + slot.item.length }
+pub spec fn end_of(slot: Slot) -> Int { slot.start + slot.item.length }
 
 spec fn overlap(start: Int, end: Int, other_start: Int, other_end: Int) -> Bool {
   max(start, other_start) < min(end, other_end)
@@ -78,7 +78,7 @@ pub spec fn has_no_needless_silence(slots: [Slot]) -> Bool {
 
 // Whether an item that starts at this time leaves an earlier one alone. It waits for that one to
 // start and to fade, and their voices keep the playlist's order. Two songs may be sung together.
-spec fn may_follow(earlier: Slot, item: Item, start: Int) -> Bool {
+pub spec fn may_follow(earlier: Slot, item: Item, start: Int) -> Bool {
   voice_in = if item.kind is :song(marks) { start + marks.intro_end } else { start }
   match earlier.item.kind {
     :link => earlier.start <= start and end_of(earlier) <= voice_in

@@ -59,7 +59,11 @@ pub fn summary(slots: [Slot], gaps: [DeadAir]) -> Text {
 }
 
 // Returns a line for each filler that's cut or left out.
-pub fn notes(changes: [Change]) -> Text { changes.map(change => note(change)).join("") }
+pub fn notes(changes: [Change]) -> Text {
+  claim result == changes.flat_map(change => note(change).bytes)
+
+  changes.map(change => note(change)).join("")
+}
 
 fn note(change: Change) -> Text {
   filler = "{printf.replace_control_chars(change.filler.audio)} (line {change.filler.line})"

@@ -1,4 +1,5 @@
 // Decides when each item starts, on which player, and how much of each filler is played.
+import ./filler_rules
 import ./legacy { Player }
 import ./playlist { Item }
 import ./playlist_rules
@@ -33,8 +34,35 @@ pub fn arrange(items: [Item]) -> Schedule {
       and rules.pins_are_on_time(result.slots)
   }
 
+  claim if succeeds {
+    filler_rules.is_night_of(items, items.size, result.slots, result.changes)
+  }
+
+  claim if succeeds { filler_rules.keeps_all_but_fillers(items, result.slots) }
+
+  // A night is only refused for its first late item.
+  claim if fails Late(late) {
+    any count in 0..items.size {
+      any night: Schedule {
+        filler_rules.is_night_of(items, count, night.slots, night.changes)
+          and rules.pins_are_on_time(night.slots)
+          and filler_rules.is_late(items, count, night.slots, late)
+      }
+    }
+  }
+
   var desk = Desk {}, slots = List<Slot>(), changes = List<Change>(), next_pin = 0
   for at, item in items {
+    invariant desk.slots == slots
+    invariant filler_rules.is_night_of(items, at, slots, changes)
+    invariant filler_rules.keeps_all_but_fillers(items[..at], slots)
+    invariant 0 <= next_pin <= items.size and filler_rules.are_fillers(items, at, next_pin)
+    invariant if slots.last()?.item.timing is some(:filler(_)) {
+      at <= next_pin < items.size
+        and items[next_pin].timing is :pinned(due)
+        and filler_rules.could_start(slots, items[next_pin], due)
+    }
+
     earliest = desk.earliest_start(item)
     slot = match item.timing {
       :ordinary => desk.slot_at(earliest, item)
@@ -105,7 +133,18 @@ type Desk {
     }
   }
 
+// Whether the slot can come next, at its pinned time or else at its earliest.
+spec fn Desk.accepts(self, slot: Slot) -> Bool {
+  filler_rules.could_start_on(@slots, slot.item, slot.start, slot.player)
+    and if slot.item.timing is :pinned(start) {
+      slot.start == start
+    } else {
+      filler_rules.is_first_start(@slots, slot.item, slot.start)
+    }
+}
+
 fn Desk.place(edit self, slot: Slot) {
+  proved require @accepts(slot)
   claim @slots == old @slots + [slot]
 
   match slot.item.kind {
@@ -125,6 +164,10 @@ fn Desk.place(edit self, slot: Slot) {
 
 // Given a filler's slot as an ordinary song, returns what's played of it before the pinned item.
 fn Desk.fit(self, whole: Slot, min_play: Ms, pinned: Item) -> Slot? {
+  proved require @accepts(whole) and whole.item.timing == :filler(min_play)
+  claim filler_rules.is_fitted(@slots, whole, pinned, result)
+  claim if result is some(played) { @accepts(played) }
+
   :pinned(due) = pinned.timing else panic("fillers lead to a pinned item")
   if whole.start >= due or @plays_up_to(due) { return none }
   if @is_ready_after(whole, pinned, due) { return whole }
@@ -136,21 +179,34 @@ fn Desk.fit(self, whole: Slot, min_play: Ms, pinned: Item) -> Slot? {
 }
 
 fn Desk.plays_up_to(self, time: Time) -> Bool {
+  claim result == any slot in @slots { rules.end_of(slot) >= time }
+
   @finishes.any(finish => finish is some(end) and end >= time)
 }
 
 // Whether the item could start at `due` if this slot were played first.
 fn Desk.is_ready_after(self, slot: Slot, item: Item, due: Time) -> Bool {
+  proved require @accepts(slot)
+  claim result == filler_rules.could_start(@slots + [slot], item, due)
+
   var trial = copy self
   trial.place(slot)
   trial.earliest_start(item) <= due
 }
 
 fn Desk.slot_at(self, start: Time, item: Item) -> Slot {
+  claim if filler_rules.is_first_start(@slots, item, start) {
+    filler_rules.is_usual_slot(@slots, result)
+  }
+
   Slot { item, player: @choose_player(start, item.load), start }
 }
 
 fn Desk.earliest_start(self, item: Item) -> Time {
+  claim every start: Time {
+    filler_rules.could_start(@slots, item, start) == (start >= result)
+  }
+
   max(
     @earliest_on_air(item),
     min(@ready_at(:a, item.load), min(@ready_at(:b, item.load), @ready_at(:c, item.load))),
