@@ -27,6 +27,7 @@
 - In the playlist, headings and kinds may be in any case, spaces of any kind around a cell are dropped, and blank rows are skipped, even above the headings. Only the first mistake is reported.
 - Quoting is strict CSV, so a space outside a cell's quotes is refused, as is a quote in an unquoted cell. A cell with a line break and as many commas as a row is refused too, since it's what a stray quote makes of the rows after it.
 - The running order cuts a title at 200 bytes, and ends it with "…".
+- In a line about a filler, a character of the file's name that's unsafe to print is shown as "�".
 - The same audio file may be listed more than once.
 - An empty folder is replaced by a new one, so it has to be yours, and can't be a link or be named as `.`. Its group, permissions and ACL are copied just after the save, but a default ACL isn't.
 - Exit code 3 can leave the whole night in place, if what failed was the last sync, copying the permissions or printing the report.

@@ -22,10 +22,10 @@ Build it with `stet release -o out/segue`, which needs a C compiler. Keep the wh
 
 `write` makes a folder, which has to be new or empty. An empty one keeps its group and permissions. It holds the running order, and a cue file such as hour-01.cue for each hour in which an item starts. legacy/cues.h describes their format. `timeline` prints what the old reader finds in such a folder.
 
-The exit code is 1 for a mistake in the playlist or the cue files, 2 for a wrong option or input that can't be read, 3 if output can't be written, and 4 if the old reader disagrees with the new writer or the running order.
+The exit code is 1 for a mistake in the playlist or the cue files or a pinned item that would be late, 2 for a wrong option or input that can't be read, 3 if output can't be written, and 4 if the old reader disagrees with the new writer or the running order.
 
 ## The playlist
-It's a CSV file in UTF-8, with a row for each item in the order of play, as in [examples/night.csv](examples/night.csv). It needs each of these columns once, and may have others.
+It's a CSV file in UTF-8, with a row for each item in the order of play, as in [examples/night.csv](examples/night.csv). It needs each of these columns once, except that start_at and min_play are optional. It may have others.
 
 | Column | Holds | If it's blank |
 |-|-|-|
@@ -37,41 +37,74 @@ It's a CSV file in UTF-8, with a row for each item in the order of play, as in [
 | outro_start | where its singing ends | it's sung to the end |
 | fade_start | where the next item may come in | the next item waits for the end |
 | load | how long a player takes to load it | `--load TIME`, which is 2 seconds by default |
+| start_at | the time that it's pinned to, from the start of the stream | it starts as early as it can |
+| min_play | the least that's worth playing of a song that's a filler | it's always played whole |
 
 A time is written as `2.5` (seconds), `3:35` or `1:02:03.040`, and is under 100 hours. The three marks count from the start of the song, and a link has none. For an instrumental, mark as singing whatever shouldn't be talked over.
 
-Each item starts as early as it can. A link waits for the fade, the singing and any other link. A song waits for the fade, and comes in under a link so that the singing begins as the link ends, though it never starts before the link does. If no player is ready, the item waits. Any dead air gets a warning, and a line in the running order.
+Each item that isn't pinned starts as early as it can. A link waits for the fade, the singing and any other link. A song waits for the fade, and comes in under a link so that the singing begins as the link ends, though it never starts before the link does. If no player is ready, the item waits. Any dead air gets a warning, and a line in the running order.
+
+## Filling an hour
+Pin the news with start_at, and put spare songs directly before it, each with a min_play. End with a long instrumental whose min_play is 0, to take up whatever time is left. This is [examples/hour.csv](examples/hour.csv):
+
+    kind,title,file,length,intro_end,outro_start,fade_start,load,start_at,min_play
+    link,Ann opens the hour,links/ann-1.wav,0:20,,,,,,
+    song,Live at the Union,music/union.flac,54:00,0:15,53:40,53:50,,,
+    song,Harbour Lights,music/harbour.flac,3:35,0:12.500,3:20,3:25,,,3:00
+    song,Slow Tram,music/tram.flac,4:02.250,0:08,3:55,3:50,,,3:30
+    song,Night Drift,music/drift.flac,10:00,10:00,10:00,,,,0
+    link,The news,links/news.wav,2:00,,,,,1:00:00,
+
+Harbour Lights fits whole. That leaves less than Slow Tram's min_play, so the instrumental plays up to the news.
+
+    $ out/segue write examples/hour.csv hour
+    Left out music/tram.flac (line 5).
+    Cut music/drift.flac (line 6) to 0:02:40.000.
+    Wrote 5 items in 1:02:00.000, with no dead air. The old reader agrees.
+
+A pinned song or link starts at exactly its time. If the night gets there early it waits, and any silence is dead air. If the item would be late even without its fillers, nothing is written, and you're told its line and how late it would be.
+
+A filler is a song that isn't pinned, with a min_play from 0 to its length, and is followed by another filler or a pinned item. Fillers are taken in order. Each would start when, and on the player where, it would as an ordinary song, and the first of these that applies decides:
+1. It's left out if it wouldn't start before the pinned time, or if an earlier item already plays up to that time.
+2. It's played whole if the pinned item could then still start on time by all the usual rules: fades, singing, speech and a loaded player.
+3. It's cut to end at exactly the pinned time, if that shortens it, leaves at least its min_play, and lets the pinned item start on time.
+4. Otherwise it's left out.
+
+A cut song's cue has the shorter length, and any marks beyond the cut move to the cut. A filler that's left out has no cue, row or number, and isn't counted. The lines about fillers are also at the end of the running order.
 
 ## What's proved, checked and tested
 **Proved of the playlist** (src/playlist_rules.stet, src/timecode.stet):
-- If it's accepted, it has each column once, and there's one item for each row that isn't blank, in order. The item has that row's kind, title, file, length, marks and loading time, and a blank cell gives what the table above says.
-- A playlist in UTF-8 is only refused if it's malformed CSV, a column is missing or repeated, there are no items, a row doesn't describe an item, or a cell has whole rows in it.
+- If it's accepted, it has each required column once, no optional one twice and no filler out of place. There's one item for each row that isn't blank, in order. The item has that row's kind, title, file, length, marks, loading time, start_at and min_play, and a blank cell gives what the table above says.
+- A playlist in UTF-8 is only refused if it's malformed CSV, a column is missing or repeated, there are no items, a row doesn't describe an item, a filler is out of place, or a cell has whole rows in it.
 - Times are read and printed exactly, to the millisecond.
 
-**Proved of the schedule,** for any items (src/rules.stet):
+**Proved of the schedule,** for any playlist (src/rules.stet, src/filler_rules.stet):
 - Speech never overlaps marked singing or another link.
 - An item starts no sooner than its loading time after every earlier item on its player has ended.
-- Every item is scheduled once, in order, and none starts before an earlier song's fade.
-- Each item starts at the first millisecond at which any player could take it, given the items before it, their fades, and that voices keep the playlist's order. That doesn't make it the shortest possible night, since no item gives way to a later one.
-- There's silence before an item only if no player could have had it ready sooner.
+- Every item but a filler is scheduled once, whole and in order. No item starts before an earlier song's fade, which a cut may have moved.
+- A pinned item starts at its time, to the millisecond. The scheduler only refuses a night for the first pinned item that would be late without its fillers, and finds exactly how late.
+- Each filler is played whole, cut or left out as the four rules above say.
+- Each item that isn't pinned starts at the first millisecond at which any player could take it, given the items before it, their fades, and that voices keep the playlist's order. That doesn't make it the shortest possible night, since no ordinary item gives way to a later one.
+- There's silence before an item only if it's pinned, or no player could have had it ready sooner.
 - The dead air that's found is every millisecond before the last item in which nothing plays, and no other.
 
 **Checked on every run** (src/playout.stet, src/cues.stet, src/proofread.stet):
 - The old reader decodes the cue files, and has to find the schedule's starts to the millisecond, with its players, lengths and file names.
 - Each cue has to be in the file that's named for its hour. `timeline` checks that too.
-- The running order is read back from its printed text. It has to have a row for each item that the old reader found, with the same start, end and player, a row for each stretch of dead air, and no other rows.
+- The running order's table is read back from its printed text. It has to have a row for each item that the old reader found, with the same start, end and player, a row for each stretch of dead air, and no other rows.
 
 **Proved of `write`** (src/main.stet, src/cue_folder.stet):
 - A night is only saved after passing those checks. It's the night in the playlist that you named, with your `--load`, and it goes to the folder that you named.
 - That folder is given each of the night's files, and no other.
 - Before the save, each stretch of dead air gets a warning with its start and length.
 - The report and exit code 0 only come after the save. The report has the number of items, the night's length and the total of dead air.
+- The report begins, and the running order ends, with a note for each filler that's cut or left out, in order, and for no other.
 
 The proofs take Stet's own libraries on trust, including how a CSV file splits into cells, and what counts as a space. They go by your marks and lengths, since the audio is never opened.
 
 **Only tested:**
 - That a good night passes the checks, and that stray quotes can't lose an item.
-- The running order's other columns, the item's number in a warning, the wording of mistakes, and what `timeline` prints.
+- The running order's other columns, the item's number and the cause in a warning, what the notes about fillers say, the wording of mistakes, the playlist's line numbers, that a late night exits with 1, and what `timeline` prints.
 - All of the C. It runs in a sandbox, with no access to your files.
 - That the checked bytes reach the disk, and that the folder appears whole or not at all, whatever fails.
 - That an empty folder keeps its group and permissions.

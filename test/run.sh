@@ -1,7 +1,7 @@
 #!/bin/sh
-# Runs the built program, $PROGRAM, on the example night and a real disk. It starts in an empty folder.
+# Runs the built program, $PROGRAM, on the example nights and a real disk. It starts in an empty folder.
 set -eu
-cp "$(dirname "$0")/../examples/night.csv" .
+cp "$(dirname "$0")"/../examples/*.csv .
 
 expect_exit() {
   expected_code=$1
@@ -28,6 +28,14 @@ diff - out <<'END'
 0:07:28.900  0:07:37.900  B       links/ben-1.wav
 0:07:28.900  0:10:26.900  C       music/moons.flac
 0:10:18.900  0:10:32.900  B       links/ann-2.wav
+END
+
+# README.md's hour is filled up to the news.
+expect_exit 0 "$PROGRAM" write hour.csv hour
+diff - out <<'END'
+Left out music/tram.flac (line 5).
+Cut music/drift.flac (line 6) to 0:02:40.000.
+Wrote 5 items in 1:02:00.000, with no dead air. The old reader agrees.
 END
 
 # Neither a night nor the playlist is ever written over.
