@@ -1,5 +1,9 @@
 # Notes
 
+## Open questions
+- What if a song's intro or outro is shorter than `--breath`? Waiting out the rest would usually be dead air, which rule 6 forbids. So the breath is the whole of that intro or outro and no more, and nothing says that it was short. Another song that's still playing doesn't make up the rest.
+- Should a filler be cut if that leaves less than a breath before a pinned link? It is, even in the middle of its singing, since it's then a song with a short outro or none. Leaving it out would put dead air before the link.
+
 ## Rules that must always hold
 1. Nobody talks over the singing.
 2. Nobody talks over another spoken link.
@@ -11,6 +15,8 @@
 8. Each item that isn't pinned starts as early as these rules allow, given the items before it. No ordinary item gives way to a later one.
 9. A pinned item starts at its time to the millisecond, or nothing is written.
 10. Only a filler is ever cut or left out, only as README.md sets out, and I'm told of each.
+11. `--breath` of a song's intro plays after a link's last word, and as much of its outro before a link's first, or all of it if it's shorter. With a breath of 0, nothing waits for this.
+12. The running order's "Voice in" and "Voice out" show where the voices really are, with no breath added.
 
 ## Other rules that a user would notice
 - Times count from the start of the stream, and not by the wall clock, so a change of the clocks makes no difference.
@@ -22,7 +28,7 @@
 - A filler only gives way to its own pinned item. One that plays on under that item can still make a later pinned item late.
 - Of several fillers in a row with no pinned item after them, the first is named. A late item is only reported once the playlist has no other mistake.
 - Since start_at and min_play are optional, a column whose heading misspells one is ignored, like any other column.
-- Voices keep the playlist's order. A link waits for an earlier song's outro_start even if the song has no singing, and a song's intro_end waits for an earlier link's end.
+- Voices keep the playlist's order. A link waits for an earlier song's outro_start even if the song has no singing, and a song's intro_end waits for an earlier link's end. The breath goes by the same marks, and holds even with other items between the song and the link.
 - A time that's finer than a millisecond is refused, and not rounded. So is a length of 0.
 - In the playlist, headings and kinds may be in any case, spaces of any kind around a cell are dropped, and blank rows are skipped, even above the headings. Only the first mistake is reported.
 - Quoting is strict CSV, so a space outside a cell's quotes is refused, as is a quote in an unquoted cell. A cell with a line break and as many commas as a row is refused too, since it's what a stray quote makes of the rows after it.
