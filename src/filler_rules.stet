@@ -4,25 +4,32 @@ import ./legacy { Player }
 import ./playlist { Item, Marks }
 import ./rules { end_of }
 import ./schedule { Change, Late, Slot }
+import ./timecode { Ms }
 
 // The slots are what's played of the first `count` items, in order. There's a change for each of
 // those that's cut or left out, in order, and for no other.
-pub spec fn is_night_of(items: [Item], count: Int, slots: [Slot], changes: [Change]) -> Bool {
+pub spec fn is_night_of(
+  items: [Item],
+  count: Int,
+  slots: [Slot],
+  changes: [Change],
+  breath: Ms,
+) -> Bool {
   if not (0 < count <= items.size) { return count == 0 and slots.size == 0 and changes.size == 0 }
   at = count - 1
 
   is_whole = slots.last() is some(slot)
     and slot.item == items[at]
-    and is_outcome(items, at, all_but_last(slots), slot)
-    and is_night_of(items, at, all_but_last(slots), changes)
+    and is_outcome(items, at, all_but_last(slots), slot, breath)
+    and is_night_of(items, at, all_but_last(slots), changes, breath)
   is_cut = slots.last() is some(slot)
     and slot.item.length < items[at].length
     and ends_with_change(changes, items[at], slot.item.length)
-    and is_outcome(items, at, all_but_last(slots), slot)
-    and is_night_of(items, at, all_but_last(slots), all_but_last(changes))
+    and is_outcome(items, at, all_but_last(slots), slot, breath)
+    and is_night_of(items, at, all_but_last(slots), all_but_last(changes), breath)
   is_left_out = ends_with_change(changes, items[at], none)
-    and is_outcome(items, at, slots, none)
-    and is_night_of(items, at, slots, all_but_last(changes))
+    and is_outcome(items, at, slots, none, breath)
+    and is_night_of(items, at, slots, all_but_last(changes), breath)
 
   is_whole or is_cut or is_left_out
 }
@@ -34,15 +41,15 @@ spec fn ends_with_change(changes: [Change], filler: Item, cut_to: Int?) -> Bool 
 }
 
 // Whether this is what's played of the item at this position, after the earlier slots.
-pub spec fn is_outcome(items: [Item], at: Int, earlier: [Slot], played: Slot?) -> Bool {
+pub spec fn is_outcome(items: [Item], at: Int, earlier: [Slot], played: Slot?, breath: Ms) -> Bool {
   require 0 <= at < items.size
 
   if items[at].timing is not :filler(_) { return played?.item == items[at] }
   any pin in at..items.size {
     are_fillers(items, at, pin) and any whole: Slot {
       whole.item == items[at]
-        and is_usual_slot(earlier, whole)
-        and is_fitted(earlier, whole, items[pin], played)
+        and is_usual_slot(earlier, whole, breath)
+        and is_fitted(earlier, whole, items[pin], played, breath)
     }
   }
 }
@@ -54,17 +61,23 @@ pub spec fn are_fillers(items: [Item], from: Int, to: Int) -> Bool {
 }
 
 // The four rules, for a filler that would have the slot `whole` as an ordinary song.
-pub spec fn is_fitted(earlier: [Slot], whole: Slot, pinned: Item, played: Slot?) -> Bool {
+pub spec fn is_fitted(
+  earlier: [Slot],
+  whole: Slot,
+  pinned: Item,
+  played: Slot?,
+  breath: Ms,
+) -> Bool {
   :filler(min_play) = whole.item.timing else return false
   :pinned(due) = pinned.timing else return false
   length = due - whole.start
 
   if length <= 0 or any slot in earlier { end_of(slot) >= due } {
     played is none
-  } else if could_start(earlier + [whole], pinned, due) {
+  } else if could_start(earlier + [whole], pinned, due, breath) {
     played == whole
   } else if min_play <= length < whole.item.length
-      and could_start(earlier + [cut(whole, length)], pinned, due) {
+      and could_start(earlier + [cut(whole, length)], pinned, due, breath) {
     played == cut(whole, length)
   } else {
     played is none
@@ -85,41 +98,47 @@ pub spec fn cut(slot: Slot, length: Int) -> Slot {
 }
 
 // It starts as early as it can, on a ready player that finished no sooner than any other.
-pub spec fn is_usual_slot(earlier: [Slot], slot: Slot) -> Bool {
-  is_first_start(earlier, slot.item, slot.start)
-    and could_start_on(earlier, slot.item, slot.start, slot.player)
+pub spec fn is_usual_slot(earlier: [Slot], slot: Slot, breath: Ms) -> Bool {
+  is_first_start(earlier, slot.item, slot.start, breath)
+    and could_start_on(earlier, slot.item, slot.start, slot.player, breath)
     and every other in earlier {
-      if could_start_on(earlier, slot.item, slot.start, other.player) {
+      if could_start_on(earlier, slot.item, slot.start, other.player, breath) {
         any own in earlier { own.player == slot.player and end_of(other) <= end_of(own) }
       }
     }
 }
 
-pub spec fn is_first_start(earlier: [Slot], item: Item, start: Int) -> Bool {
-  could_start(earlier, item, start)
-    and every sooner in 0..start { not could_start(earlier, item, sooner) }
+pub spec fn is_first_start(earlier: [Slot], item: Item, start: Int, breath: Ms) -> Bool {
+  could_start(earlier, item, start, breath)
+    and every sooner in 0..start { not could_start(earlier, item, sooner, breath) }
 }
 
-pub spec fn could_start(earlier: [Slot], item: Item, start: Int) -> Bool {
-  could_start_on(earlier, item, start, :a)
-    or could_start_on(earlier, item, start, :b)
-    or could_start_on(earlier, item, start, :c)
+pub spec fn could_start(earlier: [Slot], item: Item, start: Int, breath: Ms) -> Bool {
+  could_start_on(earlier, item, start, :a, breath)
+    or could_start_on(earlier, item, start, :b, breath)
+    or could_start_on(earlier, item, start, :c, breath)
 }
 
-pub spec fn could_start_on(earlier: [Slot], item: Item, start: Int, player: Player) -> Bool {
+pub spec fn could_start_on(
+  earlier: [Slot],
+  item: Item,
+  start: Int,
+  player: Player,
+  breath: Ms,
+) -> Bool {
   every slot in earlier {
-    rules.may_follow(slot, item, start)
+    rules.may_follow(slot, item, start, breath)
       and if slot.player == player { end_of(slot) + item.load <= start }
   }
 }
 
 // The pinned item at this position would be this late after the slots, with none of its fillers.
-pub spec fn is_late(items: [Item], at: Int, slots: [Slot], late: Late) -> Bool {
+pub spec fn is_late(items: [Item], at: Int, slots: [Slot], late: Late, breath: Ms) -> Bool {
   0 <= at < items.size
     and items[at].timing is :pinned(due)
     and late.line == items[at].line
     and late.delay > 0
-    and is_first_start(slots, items[at], due + late.delay)
+    and is_first_start(slots, items[at], due + late.delay, breath)
     and not (slots.last()?.item.timing is some(:filler(_)))
 }
 

@@ -22,7 +22,7 @@ pub type Playout {
   claim rules.players_have_time(@slots)
   claim rules.waits_its_turn(@slots)
   claim rules.has_no_needless_silence(@slots)
-  claim rules.starts_are_earliest(@slots)
+  claim rules.starts_are_earliest(@slots, 0)
   claim rules.pins_are_on_time(@slots)
   claim rules.is_dead_air_of(@dead_air, @slots)
   claim rules.lists_dead_air(rules.above_notes(@running_order, @notes), @dead_air)
@@ -34,7 +34,7 @@ pub fn prepare(items: [Item]) -> Playout {
   require not items.is_empty()
   proved require playlist_rules.fillers_lead_to_pins(items)
   claim if succeeds {
-    filler_rules.is_night_of(items, items.size, result.slots, result.changes)
+    filler_rules.is_night_of(items, items.size, result.slots, result.changes, 0)
   }
 
   claim if succeeds {

@@ -5,7 +5,7 @@ import ./legacy { CueFile, Entry, Player }
 import ./playlist { Item }
 import ./running_order { DeadAir }
 import ./schedule { Slot }
-import ./timecode
+import ./timecode { Ms }
 
 pub spec fn end_of(slot: Slot) -> Int { slot.start + slot.item.length }
 
@@ -77,33 +77,38 @@ pub spec fn has_no_needless_silence(slots: [Slot]) -> Bool {
 }
 
 // Whether an item that starts at this time leaves an earlier one alone. It waits for that one to
-// start and to fade, and their voices keep the playlist's order. Two songs may be sung together.
-pub spec fn may_follow(earlier: Slot, item: Item, start: Int) -> Bool {
-  voice_in = if item.kind is :song(marks) { start + marks.intro_end } else { start }
+// start and to fade, and their voices keep the playlist's order. Speech and singing are a breath
+// apart, unless the song and the link don't overlap at all. Two songs may be sung together.
+pub spec fn may_follow(earlier: Slot, item: Item, start: Int, breath: Ms) -> Bool {
+  is_over = end_of(earlier) <= start
   match earlier.item.kind {
-    :link => earlier.start <= start and end_of(earlier) <= voice_in
+    :link => earlier.start <= start
+      and (is_over
+        or (item.kind is :song(marks) and end_of(earlier) + breath <= start + marks.intro_end))
     :song(marks) => earlier.start + marks.fade_start <= start
-      and if item.kind is :link { earlier.start + marks.outro_start <= voice_in }
+      and if item.kind is :link {
+        is_over or earlier.start + marks.outro_start + breath <= start
+      }
   }
 }
 
 // Whether the item at this position could have had this start and player, given those before it.
-spec fn is_allowed(slots: [Slot], j: Int, start: Int, player: Player) -> Bool {
+spec fn is_allowed(slots: [Slot], j: Int, start: Int, player: Player, breath: Ms) -> Bool {
   require 0 <= j < slots.size
 
   every i in 0..j {
-    may_follow(slots[i], slots[j].item, start)
+    may_follow(slots[i], slots[j].item, start, breath)
       and if slots[i].player == player { end_of(slots[i]) + slots[j].item.load <= start }
   }
 }
 
 // Each item's start is allowed. Unless it's pinned, no earlier millisecond is, on any player. That
 // leaves it just one start, so every overlap is as long as it can be.
-pub spec fn starts_are_earliest(slots: [Slot]) -> Bool {
+pub spec fn starts_are_earliest(slots: [Slot], breath: Ms) -> Bool {
   every j in 0..slots.size {
-    is_allowed(slots, j, slots[j].start, slots[j].player)
+    is_allowed(slots, j, slots[j].start, slots[j].player, breath)
       and (slots[j].item.timing is :pinned(_) or every sooner in 0..slots[j].start {
-        every player: Player { not is_allowed(slots, j, sooner, player) }
+        every player: Player { not is_allowed(slots, j, sooner, player, breath) }
       })
   }
 }

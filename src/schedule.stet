@@ -22,20 +22,20 @@ pub data Schedule { slots: List<Slot>, changes: List<Change> }
 pub data Late { line: Size, delay: Time }
 
 // Takes the items in order, and starts each at its pinned time, or else as early as the rules
-// allow.
-pub fn arrange(items: [Item]) -> Schedule {
+// allow. `breath` is how much of a song's intro or outro is heard between speech and singing.
+pub fn arrange(items: [Item], breath: Ms = 0) -> Schedule {
   proved require playlist_rules.fillers_lead_to_pins(items)
   claim if succeeds {
     rules.speech_is_clear(result.slots)
       and rules.players_have_time(result.slots)
       and rules.waits_its_turn(result.slots)
       and rules.has_no_needless_silence(result.slots)
-      and rules.starts_are_earliest(result.slots)
+      and rules.starts_are_earliest(result.slots, breath)
       and rules.pins_are_on_time(result.slots)
   }
 
   claim if succeeds {
-    filler_rules.is_night_of(items, items.size, result.slots, result.changes)
+    filler_rules.is_night_of(items, items.size, result.slots, result.changes, breath)
   }
 
   claim if succeeds { filler_rules.keeps_all_but_fillers(items, result.slots) }
@@ -44,23 +44,23 @@ pub fn arrange(items: [Item]) -> Schedule {
   claim if fails Late(late) {
     any count in 0..items.size {
       any night: Schedule {
-        filler_rules.is_night_of(items, count, night.slots, night.changes)
+        filler_rules.is_night_of(items, count, night.slots, night.changes, breath)
           and rules.pins_are_on_time(night.slots)
-          and filler_rules.is_late(items, count, night.slots, late)
+          and filler_rules.is_late(items, count, night.slots, late, breath)
       }
     }
   }
 
-  var desk = Desk {}, slots = List<Slot>(), changes = List<Change>(), next_pin = 0
+  var desk = Desk { breath }, slots = List<Slot>(), changes = List<Change>(), next_pin = 0
   for at, item in items {
-    invariant desk.slots == slots
-    invariant filler_rules.is_night_of(items, at, slots, changes)
+    invariant desk.slots == slots and desk.breath == breath
+    invariant filler_rules.is_night_of(items, at, slots, changes, breath)
     invariant filler_rules.keeps_all_but_fillers(items[..at], slots)
     invariant 0 <= next_pin <= items.size and filler_rules.are_fillers(items, at, next_pin)
     invariant if slots.last()?.item.timing is some(:filler(_)) {
       at <= next_pin < items.size
         and items[next_pin].timing is :pinned(due)
-        and filler_rules.could_start(slots, items[next_pin], due)
+        and filler_rules.could_start(slots, items[next_pin], due, breath)
     }
 
     earliest = desk.earliest_start(item)
@@ -90,9 +90,10 @@ pub fn arrange(items: [Item]) -> Schedule {
 
 // What the night so far means for the next item. It's cheap to copy, so a filler can be tried out.
 type Desk {
+  breath: Ms,
   slots: ProofOnly<List<Slot>> = proof_only([]),
-  held_until: Time = 0,  // The last item has started, and every song has reached its fade.
-  singing_until: Time = 0,
+  held_until: Time = 0,     // The last item has started, and every song has reached its fade.
+  singing_until: Time = 0,  // Every song has been sung, and has had its breath or ended.
   speech_until: Time = 0,
   finishes: [Time?; 3] = [none; 3],  // When each player ends its last item, if it has had one.
 }
@@ -100,14 +101,14 @@ type Desk {
   claim rules.players_have_time(@slots)
   claim rules.waits_its_turn(@slots)
   claim rules.has_no_needless_silence(@slots)
-  claim rules.starts_are_earliest(@slots)
+  claim rules.starts_are_earliest(@slots, @breath)
   claim rules.pins_are_on_time(@slots)
 
   // The other fields hold the next item back for as long as any slot needs.
   claim every slot in @slots {
     match slot.item.kind {
       :song(marks) => slot.start + marks.fade_start <= @held_until
-        and slot.start + marks.outro_start <= @singing_until
+        and slot.start + min(marks.outro_start + @breath, slot.item.length) <= @singing_until
       :link => slot.start <= @held_until and slot.start + slot.item.length <= @speech_until
     }
   }
@@ -120,7 +121,8 @@ type Desk {
     @held_until == slot.start + if slot.item.kind is :song(marks) { marks.fade_start } else { 0 }
   }
   claim @singing_until == 0 or any slot in @slots {
-    slot.item.kind is :song(marks) and @singing_until == slot.start + marks.outro_start
+    slot.item.kind is :song(marks)
+      and @singing_until == slot.start + min(marks.outro_start + @breath, slot.item.length)
   }
   claim @speech_until == 0 or any slot in @slots {
     slot.item.kind is :link and @speech_until == slot.start + slot.item.length
@@ -135,11 +137,11 @@ type Desk {
 
 // Whether the slot can come next, at its pinned time or else at its earliest.
 spec fn Desk.accepts(self, slot: Slot) -> Bool {
-  filler_rules.could_start_on(@slots, slot.item, slot.start, slot.player)
+  filler_rules.could_start_on(@slots, slot.item, slot.start, slot.player, @breath)
     and if slot.item.timing is :pinned(start) {
       slot.start == start
     } else {
-      filler_rules.is_first_start(@slots, slot.item, slot.start)
+      filler_rules.is_first_start(@slots, slot.item, slot.start, @breath)
     }
 }
 
@@ -150,7 +152,10 @@ fn Desk.place(edit self, slot: Slot) {
   match slot.item.kind {
     :song(marks) => {
       @held_until = slot.start + marks.fade_start
-      @singing_until = max(@singing_until, slot.start + marks.outro_start)
+
+      // A breath that outlasted the song would be dead air.
+      clear_at = min(slot.start + marks.outro_start + @breath, slot.end())
+      @singing_until = max(@singing_until, clear_at)
     }
     :link => {
       @held_until = slot.start
@@ -165,7 +170,7 @@ fn Desk.place(edit self, slot: Slot) {
 // Given a filler's slot as an ordinary song, returns what's played of it before the pinned item.
 fn Desk.fit(self, whole: Slot, min_play: Ms, pinned: Item) -> Slot? {
   proved require @accepts(whole) and whole.item.timing == :filler(min_play)
-  claim filler_rules.is_fitted(@slots, whole, pinned, result)
+  claim filler_rules.is_fitted(@slots, whole, pinned, result, @breath)
   claim if result is some(played) { @accepts(played) }
 
   :pinned(due) = pinned.timing else panic("fillers lead to a pinned item")
@@ -187,7 +192,7 @@ fn Desk.plays_up_to(self, time: Time) -> Bool {
 // Whether the item could start at `due` if this slot were played first.
 fn Desk.is_ready_after(self, slot: Slot, item: Item, due: Time) -> Bool {
   proved require @accepts(slot)
-  claim result == filler_rules.could_start(@slots + [slot], item, due)
+  claim result == filler_rules.could_start(@slots + [slot], item, due, @breath)
 
   var trial = copy self
   trial.place(slot)
@@ -195,8 +200,8 @@ fn Desk.is_ready_after(self, slot: Slot, item: Item, due: Time) -> Bool {
 }
 
 fn Desk.slot_at(self, start: Time, item: Item) -> Slot {
-  claim if filler_rules.is_first_start(@slots, item, start) {
-    filler_rules.is_usual_slot(@slots, result)
+  claim if filler_rules.is_first_start(@slots, item, start, @breath) {
+    filler_rules.is_usual_slot(@slots, result, @breath)
   }
 
   Slot { item, player: @choose_player(start, item.load), start }
@@ -204,7 +209,7 @@ fn Desk.slot_at(self, start: Time, item: Item) -> Slot {
 
 fn Desk.earliest_start(self, item: Item) -> Time {
   claim every start: Time {
-    filler_rules.could_start(@slots, item, start) == (start >= result)
+    filler_rules.could_start(@slots, item, start, @breath) == (start >= result)
   }
 
   max(
@@ -214,10 +219,11 @@ fn Desk.earliest_start(self, item: Item) -> Time {
 }
 
 // When the item could start if a player were ready. A song comes in under the speech, so that the
-// singing begins just as the speech ends.
+// singing begins a breath after the speech ends. If its intro is too short for that, it starts as
+// the speech ends, since any later would leave dead air.
 fn Desk.earliest_on_air(self, item: Item) -> Time {
   clear_at = match item.kind {
-    :song(marks) => @speech_until - marks.intro_end
+    :song(marks) => @speech_until - max(marks.intro_end - @breath, 0)
     :link => max(@speech_until, @singing_until)
   }
 

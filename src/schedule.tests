@@ -2,8 +2,8 @@ import ./playlist { Marks }
 import ./samples { filler, link, pinned, song }
 
 // Returns each item's player and start, as in "A0 B90".
-fn plan(items: [Item]) -> Text {
-  arrange(items).slots.map(slot => "{slot.player.letter()}{slot.start}").join(" ")
+fn plan(items: [Item], breath: Ms = 0) -> Text {
+  arrange(items, breath).slots.map(slot => "{slot.player.letter()}{slot.start}").join(" ")
 }
 
 expect plan([]) == ""
@@ -83,8 +83,8 @@ test "pins that are out of order are late, and the first late one is named" {
 }
 
 // Returns the plan, and then how much is played of each filler that isn't played whole.
-fn filled(items: [Item]) -> Text {
-  "{plan(items)} {arrange(items).changes.map(change => change.cut_to else 0)}"
+fn filled(items: [Item], breath: Ms = 0) -> Text {
+  "{plan(items, breath)} {arrange(items, breath).changes.map(change => change.cut_to else 0)}"
 }
 
 fn news(start: Ms, load: Ms = 0) -> Item { pinned(start, link(10, load)) }
@@ -137,6 +137,65 @@ test "each run of fillers fills up to its own pinned item" {
 
 test "a late item's delay leaves out its fillers" {
   expect arrange([song(100, 0, 100, 10), bed, news(95)]) fails Late { delay: 5, .. }
+}
+
+test "a breath of the intro plays after a link, and a song still never starts before the link" {
+  expect plan([link(30), song(100, 12, 80, 90)], breath: 3) == "A0 B21"
+  expect plan([link(5), song(100, 8, 80, 90)], breath: 3) == "A0 B0"
+  expect plan([link(5), song(100, 20, 80, 90)], breath: 3) == "A0 B0"
+}
+
+test "a breath of the outro plays before a link, and isn't added to a later fade" {
+  expect plan([song(100, 10, 80, each(70, 80, 82, 83)), link(20)], breath: 3) == "A0 B83"
+  expect plan([song(100, 10, 80, 84), link(20)], breath: 3) == "A0 B84"
+}
+
+test "a breath doesn't move the first item, or come between two songs or two links" {
+  expect plan([song(100, 0, 95, 90), song(100, 0, 80, 90)], breath: 3) == "A0 B90"
+  expect plan([link(30), link(10)], breath: 3) == "A0 A30"
+}
+
+test "a breath that's longer than the intro or the outro leaves no dead air" {
+  breath = each(3, 4, 359_999_999)
+  expect plan([link(30), song(100, each(0, 2, 3), 80, 90)], breath) == "A0 A30"
+  expect plan([song(100, 10, each(97, 98, 100), 90), link(20)], breath) == "A0 A100"
+}
+
+test "another song that's still playing doesn't make up a short breath" {
+  expect plan([song(100, 0, 10, 10), link(5), song(100, 1, 80, 90)], breath: 3) == "A0 B13 B18"
+  expect plan([song(50, 0, 49, 10), song(100, 0, 5, 5), link(5)], breath: 3) == "A0 B10 A50"
+}
+
+test "a breath holds across a song in between, and for a song that has no singing" {
+  expect plan([song(100, 0, 90, 50), song(10, 0, 10, 10), link(5)], breath: 3) == "A0 B50 B93"
+  expect plan([link(30), song(20, 20, 20, 0), song(100, 10, 80, 90)], breath: 3) == "A0 B13 C23"
+  expect plan([song(100, 60, 60, 10), link(5)], breath: 3) == "A0 B63"
+}
+
+test "a pinned item is late if it would cut a breath short" {
+  (first, last) = each(
+    (song(100, 10, 87, 80), link(5)),
+    (song(90, 10, 89, 80), link(5)),
+    (link(97), song(100, 10, 80, 90)),
+    (link(90), song(100, 1, 80, 90)),
+  )
+  expect arrange([first, pinned(90, last)], breath: 3).slots[1].start == 90
+  expect arrange([first, pinned(89, last)], breath: 3) fails Late { delay: 1, .. }
+}
+
+test "a filler is only played whole if the pinned link gets its breath" {
+  spare = filler(0, song(100, 10, 87, 80))
+  expect filled([spare, news(90)], breath: 3) == "A0 B90 []"
+  expect filled([spare, news(89)], breath: 3) == "A0 A89 [89]"
+}
+
+test "a filler starts later for its breath, which can leave less than its min_play" {
+  expect filled([link(30), filler(59, song(100, 12, 20, 90)), news(80)], 3) == "A0 B21 B80 [59]"
+  expect filled([link(30), filler(60, song(100, 12, 20, 90)), news(80)], 3) == "A0 A80 [0]"
+}
+
+test "a filler that's cut before its outro still plays up to the pinned link" {
+  expect filled([each(bed, filler(0, song(100, 10, 80, 90))), news(50)], breath: 3) == "A0 A50 [50]"
 }
 
 // The model plays the night one millisecond at a time, so its times are kept small.
