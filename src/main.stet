@@ -16,18 +16,19 @@ import ./timeline
 
 // The only thing that's ever written is a night that the old reader has verified.
 claim before cue_folder.save(_, night) {
-  any playout.prepare(_) returned verified { verified == night }
+  any playout.prepare(_, _) returned verified { verified == night }
 }
 
-// It's the night in the playlist that the command names, with that command's loading time, and it
-// goes in the folder that the command names.
+// It's the night in the playlist that the command names, with that command's loading time and
+// breath, and it goes in the folder that the command names.
 claim before cue_folder.save(target, night) {
   any cli.read<Options>(_, _, _, _, _) returned options {
     options.command is :write(file, folder, write)
       and target == folder.path()
       and timecode.meaning(write.load) is some(default_load)
+      and timecode.meaning(write.breath) == some(night.breath)
       and any io.read_text(source, _) returned text {
-        source == file.path() and any playout.prepare(items) returned prepared {
+        source == file.path() and any playout.prepare(items, _) returned prepared {
           prepared == night and playlist_rules.is_playlist_of(items, text, default_load)
         }
       }
@@ -50,11 +51,12 @@ type Command =
   | timeline(folder: cli.File)  // print what the old reader finds in a folder's cue files
 
 data Write {
-  load: Text = "2",  // the loading time of an item that doesn't give its own, such as 2.5 or 0:03
+  load: Text = "2",    // the loading time of an item that doesn't give its own, such as 2.5 or 0:03
+  breath: Text = "0",  // how much music to leave between speech and singing, such as 1.5
 }
 
 Options is cli.Cli { command as "COMMAND" }
-Write is cli.Cli { load as "--load TIME" }
+Write is cli.Cli { load as "--load TIME", breath as "--breath TIME" }
 
 table Fault    | exit_code: u8 {
   bad_input    | 1
@@ -115,9 +117,11 @@ fn write_night(file: cli.File, folder: cli.File, options: Write) {
 
   default_load = timecode.parse(options.load)
     else fail Failure { fault: :bad_option, message: "--load {timecode.expected}" }
+  breath = timecode.parse(options.breath)
+    else fail Failure { fault: :bad_option, message: "--breath {timecode.expected}" }
 
   items = read_playlist(file, default_load)
-  night = playout.prepare(items) catch e {
+  night = playout.prepare(items, breath) catch e {
     fail match e {
       schedule.Late(late) => Failure {
         fault: :bad_input,

@@ -8,9 +8,11 @@ import ./proofread
 import ./rules
 import ./running_order { DeadAir }
 import ./schedule { Change, Schedule, Slot }
+import ./timecode { Ms }
 
 // Only `prepare` makes one of these, so its files have been through the old reader.
 pub type Playout {
+  pub readonly breath: Ms,
   pub readonly slots: List<Slot>,
   pub readonly changes: List<Change>,
   pub readonly notes: Text,  // A line for each of the changes.
@@ -22,7 +24,7 @@ pub type Playout {
   claim rules.players_have_time(@slots)
   claim rules.waits_its_turn(@slots)
   claim rules.has_no_needless_silence(@slots)
-  claim rules.starts_are_earliest(@slots, 0)
+  claim rules.starts_are_earliest(@slots, @breath)
   claim rules.pins_are_on_time(@slots)
   claim rules.is_dead_air_of(@dead_air, @slots)
   claim rules.lists_dead_air(rules.above_notes(@running_order, @notes), @dead_air)
@@ -30,11 +32,12 @@ pub type Playout {
 // The old reader didn't find what the new writer meant or printed, so one of them has a bug.
 pub data Disagreement { detail: Text }
 
-pub fn prepare(items: [Item]) -> Playout {
+pub fn prepare(items: [Item], breath: Ms = 0) -> Playout {
   require not items.is_empty()
   proved require playlist_rules.fillers_lead_to_pins(items)
   claim if succeeds {
-    filler_rules.is_night_of(items, items.size, result.slots, result.changes, 0)
+    result.breath == breath
+      and filler_rules.is_night_of(items, items.size, result.slots, result.changes, breath)
   }
 
   claim if succeeds {
@@ -53,7 +56,7 @@ pub fn prepare(items: [Item]) -> Playout {
     }
   }
 
-  Schedule { slots, changes } = schedule.arrange(items)
+  Schedule { slots, changes } = schedule.arrange(items, breath)
   cue_files = cues.encode(slots)
   entries = Legacy.read_timeline(cue_files) catch e { fail Disagreement { detail: e.message() } }
 
@@ -74,7 +77,7 @@ pub fn prepare(items: [Item]) -> Playout {
   notes = running_order.notes(changes)
   if notes != "" { printed.add("\n{notes}") }
 
-  Playout { running_order: printed, slots, changes, notes, dead_air, cue_files }
+  Playout { running_order: printed, breath, slots, changes, notes, dead_air, cue_files }
 }
 
 fn agree(entry: Entry, slot: Slot) -> Bool {
