@@ -213,12 +213,15 @@ fn is_spoken(item: Item, start: Int, now: Int) -> Bool {
   item.kind is :link and start <= now < start + item.length
 }
 
-fn is_sung(item: Item, start: Int, now: Int) -> Bool {
-  item.kind is :song(marks) and start + marks.intro_end <= now < start + marks.outro_start
+// Whether the song is playing, and is sung within a breath of now.
+fn is_near_singing(item: Item, start: Int, now: Int, breath: Ms) -> Bool {
+  item.kind is :song(marks)
+    and start <= now < start + item.length
+    and (marks.intro_end - breath <= now - start < marks.outro_start + breath)
 }
 
 // Whether the item may follow the earlier ones at this time and on this player.
-fn is_allowed(earlier: [Slot], item: Item, start: Int, player: Player) -> Bool {
+fn is_allowed(earlier: [Slot], item: Item, start: Int, player: Player, breath: Ms) -> Bool {
   for slot in earlier {
     if start < slot.start { return false }
     if slot.item.kind is :song(marks) and start < slot.start + marks.fade_start { return false }
@@ -228,50 +231,64 @@ fn is_allowed(earlier: [Slot], item: Item, start: Int, player: Player) -> Bool {
     // silent, when this one begins. Two songs may be sung together.
     var has_begun = false
     for now in start..slot.start + slot.item.length {
-      has_begun = has_begun or is_spoken(item, start, now) or is_sung(item, start, now)
+      has_begun =
+        has_begun or is_spoken(item, start, now) or is_near_singing(item, start, now, breath)
       if has_begun and is_spoken(slot.item, slot.start, now) { return false }
-      if has_begun and item.kind is :link and is_sung(slot.item, slot.start, now) { return false }
+      if has_begun and item.kind is :link and is_near_singing(slot.item, slot.start, now, breath) {
+        return false
+      }
     }
   }
 
   true
 }
 
-test "each item starts at the first millisecond that the rules allow" (sketches: List<Sketch>) {
+test "each item starts at the first millisecond that the rules allow" (
+  sketches: List<Sketch>,
+  short: Short,
+) {
+  breath = each(0, 1 + short)
   items = sketches.first_items(30).map(sketch => sketch.item())
-  slots = arrange(items).slots
+  slots = arrange(items, breath).slots
   expect slots.map(slot => slot.item) == items
   for at, slot in slots {
-    expect is_allowed(slots[..at], slot.item, slot.start, slot.player)
+    expect is_allowed(slots[..at], slot.item, slot.start, slot.player, breath)
     for start in (if at == 0 { 0 } else { slots[at - 1].start })..slot.start {
-      expect not Player.all.any(player => is_allowed(slots[..at], slot.item, start, player))
+      expect not Player.all.any(player => is_allowed(slots[..at], slot.item, start, player, breath))
     }
   }
 }
 
 // The rest is a model of pins and fillers, written from the ticket's words.
-fn fits_at(earlier: [Slot], item: Item, start: Int) -> Bool {
-  Player.all.any(player => is_allowed(earlier, item, start, player))
+fn fits_at(earlier: [Slot], item: Item, start: Int, breath: Ms) -> Bool {
+  Player.all.any(player => is_allowed(earlier, item, start, player, breath))
 }
 
-fn first_start(earlier: [Slot], item: Item) -> Time {
+fn first_start(earlier: [Slot], item: Item, breath: Ms) -> Time {
   var start = earlier.last()?.start else 0
-  while not fits_at(earlier, item, start) { start += 1 }
+  while not fits_at(earlier, item, start, breath) { start += 1 }
   start
 }
 
-fn slot_from(earlier: [Slot], item: Item, start: Time) -> Slot {
+fn slot_from(earlier: [Slot], item: Item, start: Time, breath: Ms) -> Slot {
   player = Player.all
-      .filter(player => is_allowed(earlier, item, start, player))
+      .filter(player => is_allowed(earlier, item, start, player, breath))
       .min_by(player => -(earlier.last_where(slot => slot.player == player)?.end() else 0))
     else panic("it fits there")
   Slot { item, player, start }
 }
 
-fn model_filler(earlier: [Slot], item: Item, min_play: Ms, pin: Item, due: Ms) -> Slot? {
-  whole = slot_from(earlier, item, first_start(earlier, item))
+fn model_filler(
+  earlier: [Slot],
+  item: Item,
+  min_play: Ms,
+  pin: Item,
+  due: Ms,
+  breath: Ms,
+) -> Slot? {
+  whole = slot_from(earlier, item, first_start(earlier, item, breath), breath)
   if not (whole.start < due) or earlier.any(slot => slot.end() >= due) { return none }
-  if fits_at(earlier + [whole], pin, due) { return whole }
+  if fits_at(earlier + [whole], pin, due, breath) { return whole }
 
   length = due - whole.start
   :song(marks) = item.kind else panic("a filler is a song")
@@ -280,14 +297,14 @@ fn model_filler(earlier: [Slot], item: Item, min_play: Ms, pin: Item, due: Ms) -
     kind: playlist.Kind =
       :song(Marks { intro_end: moved[0], outro_start: moved[1], fade_start: moved[2] })
     cut = Slot { ..whole, item: Item { ..item, kind, length } }
-    if fits_at(earlier + [cut], pin, due) { return cut }
+    if fits_at(earlier + [cut], pin, due, breath) { return cut }
   }
 
   none
 }
 
-fn lateness_of(items: [Item]) -> Late? {
-  _ = arrange(items) catch late { return late }
+fn lateness_of(items: [Item], breath: Ms) -> Late? {
+  _ = arrange(items, breath) catch late { return late }
   none
 }
 
@@ -302,23 +319,25 @@ data Segment {
 test "pins and fillers are scheduled as the ticket says" (
   segments: List<Segment>,
   lateness: Short,
+  short: Short,
 ) {
+  breath = each(0, 1 + short)
   var items = List<Item>(), slots = List<Slot>(), changes = List<Change>()
   for segment in segments.first_items(4) {
     for sketch in segment.lead.first_items(2) {
       items.push(sketch.item())
-      slots.push(slot_from(slots, sketch.item(), first_start(slots, sketch.item())))
+      slots.push(slot_from(slots, sketch.item(), first_start(slots, sketch.item(), breath), breath))
     }
 
     pin = Item { ..segment.pin.item(), line: items.size }
-    soonest = first_start(slots, pin)
+    soonest = first_start(slots, pin, breath)
     due = soonest + segment.slack.0 * segment.slack.1
     for (sketch, sixths) in segment.fillers.first_items(5) {
       whole = Sketch { ..sketch, is_link: false }.item()
       min_play = whole.length * sixths / 6
       item = filler(min_play, whole)
       items.push(item)
-      played = model_filler(slots, item, min_play, pin, due)
+      played = model_filler(slots, item, min_play, pin, due, breath)
       if played?.item != item {
         changes.push(Change { filler: item, cut_to: played?.item.length })
       }
@@ -327,13 +346,13 @@ test "pins and fillers are scheduled as the ticket says" (
     }
 
     if 0 < lateness <= soonest {
-      expect lateness_of(items + [pinned(soonest - lateness, pin)])
+      expect lateness_of(items + [pinned(soonest - lateness, pin)], breath)
         == Late { line: pin.line, delay: lateness }
     }
 
     items.push(pinned(due, pin))
-    slots.push(slot_from(slots, pinned(due, pin), due))
+    slots.push(slot_from(slots, pinned(due, pin), due, breath))
   }
 
-  expect arrange(items) == Schedule { slots, changes }
+  expect arrange(items, breath) == Schedule { slots, changes }
 }

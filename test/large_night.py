@@ -1,7 +1,7 @@
 #!/usr/bin/env python3
 """Gives the built program, $PROGRAM, about a year of radio, and checks the rules on the files that
-it leaves. Then it does the same for as many items with pins and fillers. The cue files are decoded
-here too, sharing no code with the program."""
+it leaves. Then it does the same for as many items with pins and fillers, and for both nights with
+a breath. The cue files are decoded here too, sharing no code with the program."""
 import csv, os, pathlib, random, re, subprocess, sys, zlib
 
 COUNT = int(sys.argv[1]) if len(sys.argv) > 1 else 200_000
@@ -115,6 +115,27 @@ def check_rules(items, entries):
     return voices
 
 
+def check_breaths(items, entries, breath):
+    """Nobody talks over a song within a breath of its singing."""
+    clear_at = {"link": 0, "song": 0}
+    for item, (start, end, _, name) in zip(items, entries, strict=True):
+        if item["kind"] == "link":
+            assert start >= clear_at["song"], name
+            clear_at["link"] = end
+        else:
+            assert max(start, start + item["intro_end"] - breath) >= clear_at["link"], name
+            clear_at["song"] = max(clear_at["song"], min(end, start + item["outro_start"] + breath))
+
+
+def check_silence_is_needed(items, entries, silences):
+    """Unless it's pinned, the item after a silence starts as soon as any player has loaded it."""
+    after_silence, finishes = {number for _, _, number in silences}, {}
+    for number, (item, (start, end, player, name)) in enumerate(zip(items, entries), 1):
+        if number in after_silence and "start_at" not in item:
+            assert len(finishes) == 3 and start == min(finishes.values()) + item["load"], name
+        finishes[player] = end
+
+
 def find_silences(entries):
     silences, sound_until = [], 0
     for number, (start, end, _, _) in enumerate(entries, 1):
@@ -145,10 +166,10 @@ def run(*arguments):
     return subprocess.run([os.environ["PROGRAM"], *arguments], check=True, capture_output=True, text=True)
 
 
-def check_night(listed, folder):
+def check_night(listed, folder, breath=0):
     """Returns the notes about fillers."""
     write_playlist(listed)
-    result = run("write", "night.csv", folder)
+    result = run("write", "night.csv", folder, *(["--breath", f"{breath / 1000:.3f}"] if breath else []))
     *notes, report = result.stdout.splitlines()
     items = apply_notes(listed, notes)
     assert report.startswith(f"Wrote {len(items):,} items "), report
@@ -160,14 +181,19 @@ def check_night(listed, folder):
     assert [part.splitlines() for part in running_order.split("\n\n")[2:]] == ([notes] if notes else [])
     voices = check_rules(items, entries)
     assert read_voices(running_order) == voices
+    check_breaths(items, entries, breath)
 
     silences = find_silences(entries)
     assert 0 < len(silences) == running_order.count("DEAD AIR")
     warnings = [read_warning(line, items) for line in result.stderr.splitlines()]
     assert read_dead_air(running_order) == silences == warnings
+    check_silence_is_needed(items, entries, silences)
     return notes
 
 
 rng = random.Random(1)
-assert check_night([make_item(rng, number) for number in range(COUNT)], "year") == []
-assert {note.split()[0] for note in check_night(make_pinned_night(rng), "pinned")} == {"Cut", "Left"}
+year, pinned = [make_item(rng, number) for number in range(COUNT)], make_pinned_night(rng)
+for breath in [0, 1500]:
+    assert check_night(year, f"year-{breath}", breath) == []
+for breath in [0, 20]:
+    assert {note.split()[0] for note in check_night(pinned, f"pinned-{breath}", breath)} == {"Cut", "Left"}
