@@ -26,6 +26,7 @@
 - Dead air doesn't stop a night from being written, and the exit code is still 0. The warnings come before the save, so they appear even if that fails.
 - A warning just before a pinned item says that it waits for its time, even if it's also loading.
 - A filler only gives way to its own pinned item. One that plays on under that item can still make a later pinned item late.
+- A filler comes in by its whole intro. If it's then cut before it's sung, it may end less than a breath after the link before it.
 - Of several fillers in a row with no pinned item after them, the first is named. A late item is only reported once the playlist has no other mistake.
 - Since start_at and min_play are optional, a column whose heading misspells one is ignored, like any other column.
 - Voices keep the playlist's order. A link waits for an earlier song's outro_start even if the song has no singing, and a song's intro_end waits for an earlier link's end. The breath goes by the same marks, and holds even with other items between the song and the link.

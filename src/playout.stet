@@ -21,6 +21,7 @@ pub type Playout {
   pub readonly running_order: Text,
 }
   claim rules.speech_is_clear(@slots)
+  claim rules.leaves_a_breath(@slots, @breath)
   claim rules.players_have_time(@slots)
   claim rules.waits_its_turn(@slots)
   claim rules.has_no_needless_silence(@slots)

@@ -32,6 +32,25 @@ pub spec fn speech_is_clear(slots: [Slot]) -> Bool {
   }
 }
 
+// If a song has any singing, nobody talks over the last `breath` of its intro, or the first
+// `breath` of its outro.
+pub spec fn leaves_a_breath(slots: [Slot], breath: Ms) -> Bool {
+  every speech in slots {
+    every song in slots {
+      if speech.item.kind is :link
+          and song.item.kind is :song(marks)
+          and marks.intro_end < marks.outro_start {
+        not overlap(
+          speech.start,
+          end_of(speech),
+          song.start + max(marks.intro_end - breath, 0),
+          song.start + min(marks.outro_start + breath, song.item.length),
+        )
+      }
+    }
+  }
+}
+
 // An item doesn't have to start loading until every earlier one on its player has ended.
 pub spec fn players_have_time(slots: [Slot]) -> Bool {
   every j in 0..slots.size {
@@ -102,11 +121,18 @@ spec fn is_allowed(slots: [Slot], j: Int, start: Int, player: Player, breath: Ms
   }
 }
 
-// Each item's start is allowed. Unless it's pinned, no earlier millisecond is, on any player. That
-// leaves it just one start, so every overlap is as long as it can be.
+// A filler comes in by its whole intro, and may then be cut before it's sung. Its intro_end moves
+// to the cut, which can be less than a breath after a link.
+pub spec fn breath_kept_by(item: Item, breath: Ms) -> Ms {
+  is_all_intro = item.kind is :song(marks) and marks.intro_end == item.length
+  if item.timing is :filler(_) and is_all_intro { 0 } else { breath }
+}
+
+// Each item's start is allowed. Unless it's pinned, no earlier millisecond is, on any player. So
+// every overlap is as long as it can be.
 pub spec fn starts_are_earliest(slots: [Slot], breath: Ms) -> Bool {
   every j in 0..slots.size {
-    is_allowed(slots, j, slots[j].start, slots[j].player, breath)
+    is_allowed(slots, j, slots[j].start, slots[j].player, breath_kept_by(slots[j].item, breath))
       and (slots[j].item.timing is :pinned(_) or every sooner in 0..slots[j].start {
         every player: Player { not is_allowed(slots, j, sooner, player, breath) }
       })

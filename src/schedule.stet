@@ -27,6 +27,7 @@ pub fn arrange(items: [Item], breath: Ms = 0) -> Schedule {
   proved require playlist_rules.fillers_lead_to_pins(items)
   claim if succeeds {
     rules.speech_is_clear(result.slots)
+      and rules.leaves_a_breath(result.slots, breath)
       and rules.players_have_time(result.slots)
       and rules.waits_its_turn(result.slots)
       and rules.has_no_needless_silence(result.slots)
@@ -98,6 +99,7 @@ type Desk {
   finishes: [Time?; 3] = [none; 3],  // When each player ends its last item, if it has had one.
 }
   claim rules.speech_is_clear(@slots)
+  claim rules.leaves_a_breath(@slots, @breath)
   claim rules.players_have_time(@slots)
   claim rules.waits_its_turn(@slots)
   claim rules.has_no_needless_silence(@slots)
@@ -137,11 +139,14 @@ type Desk {
 
 // Whether the slot can come next, at its pinned time or else at its earliest.
 spec fn Desk.accepts(self, slot: Slot) -> Bool {
-  filler_rules.could_start_on(@slots, slot.item, slot.start, slot.player, @breath)
+  kept = rules.breath_kept_by(slot.item, @breath)
+  filler_rules.could_start_on(@slots, slot.item, slot.start, slot.player, kept)
     and if slot.item.timing is :pinned(start) {
       slot.start == start
     } else {
-      filler_rules.is_first_start(@slots, slot.item, slot.start, @breath)
+      every sooner in 0..slot.start {
+        not filler_rules.could_start(@slots, slot.item, sooner, @breath)
+      }
     }
 }
 

@@ -198,6 +198,10 @@ test "a filler that's cut before its outro still plays up to the pinned link" {
   expect filled([each(bed, filler(0, song(100, 10, 80, 90))), news(50)], breath: 3) == "A0 A50 [50]"
 }
 
+test "a filler that's never sung may be cut less than a breath after a link" {
+  expect filled([link(30), filler(0, song(100, 12, 80, 90)), news(31)], 3) == "A0 B21 B31 [10]"
+}
+
 // The model plays the night one millisecond at a time, so its times are kept small.
 type Short = Int where 0 <= it <= 6
 
