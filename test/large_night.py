@@ -90,6 +90,7 @@ def apply_notes(items, notes):
             length = to_ms(cut_to[0])
             assert item["min_play"] <= length < item["length"], note
             played[last_line] = item | {k: min(item[k], length) for k in ["length", "intro_end", "outro_start"]}
+            played[last_line]["whole_intro"] = item["intro_end"]
         else:
             del played[last_line]
     return list(played.values())
@@ -123,7 +124,8 @@ def check_breaths(items, entries, breath):
             assert start >= clear_at["song"], name
             clear_at["link"] = end
         else:
-            assert max(start, start + item["intro_end"] - breath) >= clear_at["link"], name
+            intro = item.get("whole_intro", item["intro_end"])  # A filler comes in before it's cut.
+            assert max(start, start + intro - breath) >= clear_at["link"], name
             clear_at["song"] = max(clear_at["song"], min(end, start + item["outro_start"] + breath))
 
 
