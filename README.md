@@ -42,7 +42,24 @@ It's a CSV file in UTF-8, with a row for each item in the order of play, as in [
 
 A time is written as `2.5` (seconds), `3:35` or `1:02:03.040`, and is under 100 hours. The three marks count from the start of the song, and a link has none. For an instrumental, mark as singing whatever shouldn't be talked over.
 
-Each item that isn't pinned starts as early as it can. A link waits for the fade, the singing and any other link. A song waits for the fade, and comes in under a link so that the singing begins as the link ends, though it never starts before the link does. If no player is ready, the item waits. Any dead air gets a warning, and a line in the running order.
+Each item that isn't pinned starts as early as it can. A link waits for the fade, the singing and any other link. A song waits for the fade, and comes in under a link so that the singing begins as the link ends, though it never starts before the link does. `--breath` parts the speech from the singing, as below. If no player is ready, the item waits. Any dead air gets a warning, and a line in the running order.
+
+## Leaving a breath
+`--breath TIME` is how much music is heard between speech and singing. It's written like any other time, and is 0 by default. Here Ann stops at 0:21.400, and the singing begins a second and a half later:
+
+    $ out/segue write examples/night.csv relaxed --breath 1.5
+    Wrote 6 items in 0:10:35.900, with no dead air. The old reader agrees.
+
+    $ head -5 relaxed/running-order.txt | tail -3
+    No.        Start          End  Player  Kind     Voice in    Voice out  Title                File
+      1  0:00:00.000  0:00:21.400  A       link  0:00:00.000  0:00:21.400  Ann opens the night  links/ann-1.wav
+      2  0:00:10.400  0:03:45.400  B       song  0:00:22.900  0:03:30.400  Harbour Lights       music/harbour.flac
+
+- Out of a link, a song comes in so that this much of its intro plays after the last word. It still never starts before the link does.
+- Into a link, this much of the song's outro plays first. Nothing is added if the link already waits that long, as for a later fade.
+- A breath is never silence. If the intro is shorter, the song starts as the link ends. If the outro is shorter, the link starts as the song ends. That includes a filler whose outro is shortened or lost by a cut.
+
+There's no breath between two songs or two links. "Voice in" and "Voice out" show where the voices really are.
 
 ## Filling an hour
 Pin the news with start_at, and put spare songs directly before it, each with a min_play. End with a long instrumental whose min_play is 0, to take up whatever time is left. This is [examples/hour.csv](examples/hour.csv):
@@ -66,7 +83,7 @@ A pinned song or link starts at exactly its time. If the night gets there early 
 
 A filler is a song that isn't pinned, with a min_play from 0 to its length, and is followed by another filler or a pinned item. Fillers are taken in order. Each would start when, and on the player where, it would as an ordinary song, and the first of these that applies decides:
 1. It's left out if it wouldn't start before the pinned time, or if an earlier item already plays up to that time.
-2. It's played whole if the pinned item could then still start on time by all the usual rules: fades, singing, speech and a loaded player.
+2. It's played whole if the pinned item could then still start on time by all the usual rules: fades, singing, speech, the breath and a loaded player.
 3. It's cut to end at exactly the pinned time, if that shortens it, leaves at least its min_play, and lets the pinned item start on time.
 4. Otherwise it's left out.
 
@@ -78,13 +95,14 @@ A cut song's cue has the shorter length, and any marks beyond the cut move to th
 - A playlist in UTF-8 is only refused if it's malformed CSV, a column is missing or repeated, there are no items, a row doesn't describe an item, a filler is out of place, or a cell has whole rows in it.
 - Times are read and printed exactly, to the millisecond.
 
-**Proved of the schedule,** for any playlist (src/rules.stet, src/filler_rules.stet):
+**Proved of the schedule,** for any playlist and any breath (src/rules.stet, src/filler_rules.stet):
 - Speech never overlaps marked singing or another link.
+- If any of a song's singing is played, nobody talks over the last `--breath` of its intro or the first `--breath` of its outro, or over any of one that's shorter.
 - An item starts no sooner than its loading time after every earlier item on its player has ended.
 - Every item but a filler is scheduled once, whole and in order. No item starts before an earlier song's fade, which a cut may have moved.
 - A pinned item starts at its time, to the millisecond. The scheduler only refuses a night for the first pinned item that would be late without its fillers, and finds exactly how late.
 - Each filler is played whole, cut or left out as the four rules above say.
-- Each item that isn't pinned starts at the first millisecond at which any player could take it, given the items before it, their fades, and that voices keep the playlist's order. That doesn't make it the shortest possible night, since no ordinary item gives way to a later one.
+- Each item that isn't pinned starts at the first millisecond at which any player could take it, given the items before it, their fades, the breath, and that voices keep the playlist's order. That doesn't make it the shortest possible night, since no ordinary item gives way to a later one.
 - There's silence before an item only if it's pinned, or no player could have had it ready sooner.
 - The dead air that's found is every millisecond before the last item in which nothing plays, and no other.
 
@@ -94,7 +112,7 @@ A cut song's cue has the shorter length, and any marks beyond the cut move to th
 - The running order's table is read back from its printed text. It has to have a row for each item that the old reader found, with the same start, end and player, a row for each stretch of dead air, and no other rows.
 
 **Proved of `write`** (src/main.stet, src/cue_folder.stet):
-- A night is only saved after passing those checks. It's the night in the playlist that you named, with your `--load`, and it goes to the folder that you named.
+- A night is only saved after passing those checks. It's the night in the playlist that you named, with your `--load` and `--breath`, and it goes to the folder that you named.
 - That folder is given each of the night's files, and no other.
 - Before the save, each stretch of dead air gets a warning with its start and length.
 - The report and exit code 0 only come after the save. The report has the number of items, the night's length and the total of dead air.
@@ -104,7 +122,8 @@ The proofs take Stet's own libraries on trust, including how a CSV file splits i
 
 **Only tested:**
 - That a good night passes the checks, and that stray quotes can't lose an item.
-- The running order's other columns, the item's number and the cause in a warning, what the notes about fillers say, the wording of mistakes, the playlist's line numbers, that a late night exits with 1, and what `timeline` prints.
+- That `--breath` is 0 by default, and that one that isn't a time exits with 2.
+- The running order's other columns, such as "Voice in" and "Voice out", the item's number and the cause in a warning, what the notes about fillers say, the wording of mistakes, the playlist's line numbers, that a late night exits with 1, and what `timeline` prints.
 - All of the C. It runs in a sandbox, with no access to your files.
 - That the checked bytes reach the disk, and that the folder appears whole or not at all, whatever fails.
 - That an empty folder keeps its group and permissions.

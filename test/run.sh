@@ -30,6 +30,11 @@ diff - out <<'END'
 0:10:18.900  0:10:32.900  B       links/ann-2.wav
 END
 
+# README.md's breath comes between Ann's last word and the singing.
+expect_exit 0 "$PROGRAM" write night.csv relaxed --breath 1.5
+echo 'Wrote 6 items in 0:10:35.900, with no dead air. The old reader agrees.' | diff - out
+grep -q ' 0:00:10.400 .* song  0:00:22.900 ' relaxed/running-order.txt
+
 # README.md's hour is filled up to the news.
 expect_exit 0 "$PROGRAM" write hour.csv hour
 diff - out <<'END'
