@@ -91,20 +91,21 @@ A cut song's cue has the shorter length, and any marks beyond the cut move to th
 
 ## What's proved, checked and tested
 **Proved of the playlist** (src/playlist_rules.stet, src/timecode.stet):
-- If it's accepted, it has each required column once, no optional one twice and no filler out of place. There's one item for each row that isn't blank, in order. The item has that row's kind, title, file, length, marks, loading time, start_at and min_play, and a blank cell gives what the table above says.
-- A playlist in UTF-8 is only refused if it's malformed CSV, a column is missing or repeated, there are no items, a row doesn't describe an item, a filler is out of place, or a cell has whole rows in it.
+- An accepted playlist has each required column once, no optional one twice and no filler out of place.
+- Each row that isn't blank becomes one item, in order, with the values in its cells. A blank cell gives what the table above says.
+- A playlist in UTF-8 is only refused if it's malformed CSV, a column is missing or repeated, there are no items, a row has a mistake, or a filler is out of place. A cell with a line break and a row's worth of commas counts as a mistake, since it looks like a stray quote.
 - Times are read and printed exactly, to the millisecond.
 
 **Proved of the schedule,** for any playlist and any breath (src/rules.stet, src/filler_rules.stet):
 - Speech never overlaps marked singing or another link.
-- If any of a song's singing is played, nobody talks over the last `--breath` of its intro or the first `--breath` of its outro, or over any of one that's shorter.
+- Speech stays `--breath` away from a song's singing, as far as that song's intro and outro allow. A song with no intro or outro gets no breath there.
 - An item starts no sooner than its loading time after every earlier item on its player has ended.
 - Every item but a filler is scheduled once, whole and in order. No item starts before an earlier song's fade, which a cut may have moved.
-- A pinned item starts at its time, to the millisecond. The scheduler only refuses a night for the first pinned item that would be late without its fillers, and finds exactly how late.
+- A pinned item starts at its time to the millisecond, or the night is refused. Whether a refusal is right is only tested, as below.
 - Each filler is played whole, cut or left out as the four rules above say.
-- Each item that isn't pinned starts at the first millisecond at which any player could take it, given the items before it, their fades, the breath, and that voices keep the playlist's order. That doesn't make it the shortest possible night, since no ordinary item gives way to a later one.
+- Each item that isn't pinned starts as early as these rules allow on any player, with voices kept in the playlist's order. The items before it aren't moved to help, so the night may not be the shortest possible.
 - There's silence before an item only if it's pinned, or no player could have had it ready sooner.
-- The dead air that's found is every millisecond before the last item in which nothing plays, and no other.
+- Every millisecond in which nothing plays, up to the last item, is counted as dead air, and nothing else is.
 
 **Checked on every run** (src/playout.stet, src/cues.stet, src/proofread.stet):
 - The old reader decodes the cue files, and has to find the schedule's starts to the millisecond, with its players, lengths and file names.
@@ -116,16 +117,18 @@ A cut song's cue has the shorter length, and any marks beyond the cut move to th
 - That folder is given each of the night's files, and no other.
 - Before the save, each stretch of dead air gets a warning with its start and length.
 - The report and exit code 0 only come after the save. The report has the number of items, the night's length and the total of dead air.
-- The report begins, and the running order ends, with a note for each filler that's cut or left out, in order, and for no other.
+- Each filler that's cut or left out gets a note, and no other does. The notes come in order, at the start of the report and the end of the running order.
 
 The proofs take Stet's own libraries on trust, including how a CSV file splits into cells, and what counts as a space. They go by your marks and lengths, since the audio is never opened.
 
 **Only tested:**
-- That a good night passes the checks, and that stray quotes can't lose an item.
+- That a good night passes the checks.
+- That a night is only refused as late if a pinned item would be late even without its fillers, that the first such item is named, and how late it would be.
+- That two stray quotes can't lose an item, so long as every row has all its commas. If one is short, they can swallow a row without warning (see [REVIEWS.md](REVIEWS.md)).
 - That `--breath` is 0 by default, and that one that isn't a time exits with 2.
 - The running order's other columns, such as "Voice in" and "Voice out", the item's number and the cause in a warning, what the notes about fillers say, the wording of mistakes, the playlist's line numbers, that a late night exits with 1, and what `timeline` prints.
 - All of the C. It runs in a sandbox, with no access to your files.
 - That the checked bytes reach the disk, and that the folder appears whole or not at all, whatever fails.
-- That an empty folder keeps its group and permissions.
+- That an empty folder keeps its group and permissions. A default ACL isn't kept, so the night's files don't inherit it.
 
 A million items take about 2.5 seconds and 900 MB.
