@@ -38,3 +38,48 @@ Two more were seen, which TICKET.md has already settled. A column headed `start 
 
 ### A claim that says too little
 README.md called it proved that a night is only refused for its first late item, and by exactly how much. But `arrange`'s claim about `Late` only asks for *some* placing of the earlier items that makes the pinned one that late, and lets an ordinary item start at any time. In a scratch copy, the prover agreed that one link before a pinned link meets it for any delay, if the first is placed to end that late. So a wrong refusal or a wrong delay could pass. The program's answers were right in every night tried, and README.md now calls this only tested.
+
+## 2027-01-09, at 98aa719
+A second look at the same code, in places that the review above left out. Two more bugs were found, and the one above is still open.
+
+### What was tried
+- The release build, run through a link, with no environment, and without the rest of out/. Options in every position, and playlists from a pipe.
+- 2,000 random nights, with times from a millisecond to 100 hours. With no `--breath`, or 0, each came out byte for byte as it did before the option (ce31559). With a breath of up to 100 hours, the 1,169 that weren't late had no clash of voices or players, and had the right pins, "Voice in" and "Voice out".
+- Every pattern of ditto marks in three rows of three extra columns, and line numbers after blank rows and multi-line cells.
+- Folders inside one that has a shared group or a default ACL, or that's reached through a link.
+- 273 saves, each set to have one system call fail or be killed there. The night was always whole or absent, and always whole after exit 0.
+- A night of 40,000 cue files (2 seconds), and `timeline` on odd names and lengths from the old C writer.
+
+### Bug 1: ditto marks lose songs without warning, though every row has all its commas
+
+    kind,title,file,length,intro_end,outro_start,fade_start,load,artist,album,year
+    song,Tide,tide.flac,3:00,,,,,The Quays,Harbour,1999
+    song,Tram,tram.flac,4:00,,,,,",","
+    song,Moons,moons.flac,2:00,,,,,",","
+    link,Ann,ann.wav,0:20,,,,,,,
+
+**The right answer** is exit 1, with nothing written. NOTES.md's rule 5 says that everything in the playlist is played, and ditto marks in one column or two are refused.
+
+**What `write` did:** it exited with 0 and "Wrote 3 items in 0:07:20.000, with no dead air. The old reader agrees." Moons isn't in the cues or the running order, and nothing mentions it. An album of 11 tracks that was typed this way came out as 6, with 3, 5 or 7 such columns.
+
+Unlike the last review's bug, this needs no missing comma, so try any cure on both. There's also a rarer way, with just two quotes. In that review's first playlist, give Ann's row all its commas and end Tram's row with a lone CR, and Ann is lost in the same way.
+
+### Bug 2: a group that was shut out of an empty folder can change the cues in it
+Here the station's folder is shared with group 77, and tonight's folder is taken back from them:
+
+    mkdir station; chgrp 77 station; chmod 2775 station
+    mkdir station/tonight; chgrp "$(id -g)" station/tonight; chmod 00755 station/tonight
+    umask 002
+    segue write examples/night.csv station/tonight
+
+**The right answer** is files in your own group, as any other file that's made in that folder is. README.md says that the folder keeps its group and permissions, and those give group 77 no right to write.
+
+**What `write` did:** it exited with 0, and the folder looked as before. But hour-01.cue and running-order.txt had group 77 and mode 664, so anyone in that group may rewrite or empty them.
+
+It's the same if station has a default ACL that lets group 77 write, and tonight has had its ACLs removed, even with a umask of 022. The files let that group write, and the folder gets station's default ACL back. Both cases were judged by the files' modes and ACLs, and not by acting as another user.
+
+### For the owner to decide
+1. **A run that's killed just after the save can leave a night that the playout machine can't read.** NOTES.md says that the group is copied after the save. With an empty folder of mode 2750 in the playout group, and a umask of 027, a kill in between left a whole night in the writer's own group. `timeline` accepts it, and running `write` again only says "it already exists".
+2. **The closing instrumental doesn't always "take up whatever time is left",** as README.md puts it. Say that a song and a link both end at 3:00, and the news is pinned at 3:09 and takes 0:10 to load. The instrumental would take the only player that's ready for the news, so it's left out, and there are 9 seconds of dead air. That follows the four rules, and gets a warning. Should it be cut a little early, or is the warning enough?
+
+Under `ulimit -f 8`, a night of 5,000 items stopped with a panic and "too many open files", and not with exit 3. Nothing was written. It isn't counted, since a real user is unlikely to have that limit.
