@@ -172,7 +172,7 @@ fn next_filled_row(edit reader: csv.Reader) -> Bool {
 
 // A stray quote takes everything up to the next one into its cell, and that can be well-formed CSV.
 fn check_quotes(cells: [Text], line: Size) {
-  claim succeeds == playlist_rules.hides_no_rows(cells)
+  claim succeeds == playlist_rules.is_one_line(cells)
 
   if cells.any(text => text.has('\n') and text.bytes.count(byte => byte == ',') >= cells.size - 1) {
     fail Mistake { message: "line {line}: a cell has whole rows in it, so look for a stray quote" }

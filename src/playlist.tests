@@ -229,3 +229,50 @@ test "no two stray quotes can lose an item, wherever they are" {
     }
   }
 }
+
+// What might be typed in a cell, or between two rows.
+table Scrawl | typed: Str {
+  nothing    | ""
+  word       | "x"
+  ditto      | "\""
+  quoted     | "\"x,\"\"\""
+}
+
+table Ending | typed: Str {
+  lf         | "\n"
+  crlf       | "\r\n"
+  cr         | "\r"
+}
+
+// A line has an item or only commas, and then up to three notes, so it may be short of cells.
+data Line { is_item: Bool, notes: (Scrawl, Scrawl?, Scrawl?), ending: Ending }
+
+fn Line.text(self, number: Int) -> Text {
+  var text = if @is_item { "link,,{number},5,,,," } else { ",,,,,,," }
+  for note in [some(@notes.0), @notes.1, @notes.2] {
+    if note is some(scrawl) { text.add(",{scrawl.typed}") }
+  }
+
+  text
+}
+
+// This knows nothing of CSV. It goes by the lines that a presenter sees in an editor.
+test "every line of an accepted playlist is exactly one item, unless it's blank" (
+  lines: List<Line>,
+) {
+  headings = header.trim() + ",notes".repeat(each(1..=3))
+
+  // A long playlist nearly always has some mistake, so each few lines are tried by themselves.
+  for from in 0..lines.size {
+    var text = "{headings}\nlink,,2,5,,,,{",".repeat(headings.count("notes"))}\n", filled = "2"
+    for at, line in lines[from..].first_items(4) {
+      typed = line.text(at + 3)
+      text.add("{typed}{line.ending.typed}")
+      if not typed.replace(",", "").is_empty() { filled.add(" {at + 3}") }
+
+      items = parse(text, 2000) catch _ { continue }
+      expect items.map(item => item.audio).join(" ") == filled
+      expect items.map(item => "{item.line}").join(" ") == filled
+    }
+  }
+}

@@ -10,7 +10,6 @@ pub spec fn is_playlist_of(items: [Item], text: [u8], default_load: Int) -> Bool
   rows = filled_rows(csv.without_bom(text, true))
   is_csv(csv.without_bom(text, true))
     and rows.size > 1
-    and hides_no_rows(rows[0])
     and has_columns(names_in(rows[0]))
     and are_items_of(items, names_in(rows[0]), rows[1..], default_load)
     and fillers_lead_to_pins(items)
@@ -23,8 +22,15 @@ pub spec fn fillers_lead_to_pins(items: [Item]) -> Bool {
   }
 }
 
-// Its quotes and line endings are well formed.
-pub spec fn is_csv(text: [u8]) -> Bool { csv.is_table(text, ',', Size.largest()) }
+// Its quotes and line endings are well formed, and each row is on one line, even if it's blank.
+pub spec fn is_csv(text: [u8]) -> Bool {
+  csv.is_table(text, ',', Size.largest())
+    and every row in csv.table_of(text, ',') { is_one_line(row) }
+}
+
+pub spec fn is_one_line(row: [List<u8>]) -> Bool {
+  every cell in row { not cell.has('\n') and not cell.has('\r') }
+}
 
 pub spec fn filled_rows(text: [u8]) -> List<List<List<u8>>> {
   csv.table_of(text, ',').filter(row => not is_blank(row))
@@ -68,13 +74,6 @@ pub spec fn are_items_of(
     and every i in 0..items.size { is_item_of(items[i], names, rows[i], default_load) }
 }
 
-// No cell has both a line break and enough commas to hold another row like this one.
-pub spec fn hides_no_rows(row: [List<u8>]) -> Bool {
-  every cell in row {
-    not cell.has('\n') or cell.count(byte => byte == ',') + 1 < row.size
-  }
-}
-
 pub spec fn is_blank(row: [List<u8>]) -> Bool {
   every cell in row {
     every char in utf8_chars(cell) { is_blank_char(char) }
@@ -90,7 +89,6 @@ pub spec fn is_item_of(item: Item, names: [List<u8>], row: [List<u8>], default_l
   min_play = cell(names, row, "min_play")
 
   row.size == names.size
-    and hides_no_rows(row)
     and item.title == cell(names, row, "title")
     and item.audio == cell(names, row, "file")
     and timecode.meaning(cell(names, row, "length")) == some(item.length)
