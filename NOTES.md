@@ -17,6 +17,7 @@
 10. Only a filler is ever cut or left out, only as README.md sets out, and I'm told of each.
 11. `--breath` of a song's intro plays after a link's last word, and as much of its outro before a link's first, or all of it if it's shorter. With a breath of 0, nothing waits for this.
 12. The running order's "Voice in" and "Voice out" show where the voices really are, with no breath added.
+13. Every line under an accepted playlist's headings, unless it's blank, is exactly one item.
 
 ## Other rules that a user would notice
 - Times count from the start of the stream, and not by the wall clock, so a change of the clocks makes no difference.
@@ -32,7 +33,7 @@
 - Voices keep the playlist's order. A link waits for an earlier song's outro_start even if the song has no singing, and a song's intro_end waits for an earlier link's end. The breath goes by the same marks, and holds even with other items between the song and the link.
 - A time that's finer than a millisecond is refused, and not rounded. So is a length of 0.
 - In the playlist, headings and kinds may be in any case, spaces of any kind around a cell are dropped, and blank rows are skipped, even above the headings. Only the first mistake is reported.
-- Quoting is strict CSV, so a space outside a cell's quotes is refused, as is a quote in an unquoted cell. A cell with a line break and as many commas as a row is refused too, since it's what a stray quote makes of the rows after it.
+- Quoting is strict CSV, so a space outside a cell's quotes is refused, as is a quote in an unquoted cell. A row whose only content is a quoted line break isn't blank, since its lines have quotes on them, so it's refused too.
 - The running order cuts a title at 200 bytes, and ends it with "…".
 - In a line about a filler, a character of the file's name that's unsafe to print is shown as "�".
 - The same audio file may be listed more than once.

@@ -27,6 +27,8 @@ The exit code is 1 for a mistake in the playlist or the cue files or a pinned it
 ## The playlist
 It's a CSV file in UTF-8, with a row for each item in the order of play, as in [examples/night.csv](examples/night.csv). It needs each of these columns once, except that start_at and min_play are optional. It may have others.
 
+Each row is one line. A cell can't have a line break (LF or CR), in any column or heading, because a note of several lines looks just like rows that a stray quote or a ditto mark (`"`) has swallowed. A quoted cell may have commas and doubled quotes, rows may end in CRLF, and blank rows are skipped.
+
 | Column | Holds | If it's blank |
 |-|-|-|
 | kind | `song`, or `link` for speech | |
@@ -91,9 +93,9 @@ A cut song's cue has the shorter length, and any marks beyond the cut move to th
 
 ## What's proved, checked and tested
 **Proved of the playlist** (src/playlist_rules.stet, src/timecode.stet):
-- An accepted playlist has each required column once, no optional one twice and no filler out of place.
+- An accepted playlist has each required column once, no optional one twice, no line break in any cell and no filler out of place.
 - Each row that isn't blank becomes one item, in order, with the values in its cells. A blank cell gives what the table above says.
-- A playlist in UTF-8 is only refused if it's malformed CSV, a column is missing or repeated, there are no items, a row has a mistake, or a filler is out of place. A cell with a line break and a row's worth of commas counts as a mistake, since it looks like a stray quote.
+- A playlist in UTF-8 is only refused if it's malformed CSV, a cell has a line break, a column is missing or repeated, there are no items, a row has a mistake, or a filler is out of place.
 - Times are read and printed exactly, to the millisecond.
 
 **Proved of the schedule,** for any playlist and any breath (src/rules.stet, src/filler_rules.stet):
@@ -124,7 +126,7 @@ The proofs take Stet's own libraries on trust, including how a CSV file splits i
 **Only tested:**
 - That a good night passes the checks.
 - That a night is only refused as late if a pinned item would be late even without its fillers, that the first such item is named, and how late it would be.
-- That two stray quotes can't lose an item, so long as every row has all its commas. If one is short, they can swallow a row without warning (see [REVIEWS.md](REVIEWS.md)).
+- That each line under the headings is exactly one item unless it's blank. That follows from what's proved of rows and cells, if the CSV library splits them rightly.
 - That `--breath` is 0 by default, and that one that isn't a time exits with 2.
 - The running order's other columns, such as "Voice in" and "Voice out", the item's number and the cause in a warning, what the notes about fillers say, the wording of mistakes, the playlist's line numbers, that a late night exits with 1, and what `timeline` prints.
 - All of the C. It runs in a sandbox, with no access to your files.

@@ -81,7 +81,6 @@ pub fn parse(text: Str, default_load: Ms) -> List<Item> {
   spec rows = playlist_rules.filled_rows(csv.without_bom(text, true))
   var reader = csv.reader(text, ',')
   headings: List<Text> = if next_filled_row(edit reader) { reader.row } else { [] }
-  check_quotes(headings, reader.line)
   names = column_names(headings)
 
   var items = List<Item>()
@@ -162,20 +161,27 @@ fn next_filled_row(edit reader: csv.Reader) -> Bool {
     invariant playlist_rules.filled_rows(reader.remaining()) == rows
 
     has_row = reader.next() catch e {
-      fail Mistake { message: "line {e.line}: {e.kind.message()}" }
+      problem = "line {e.line}: {e.kind.message()}"
+      is_broken = e.line > reader.line or e.kind is :bare_cr
+      fail Mistake {
+        message: if is_broken { "line {reader.line}: {line_break} ({problem})" } else { problem },
+      }
     }
 
     if not has_row { return false }
+    check_one_line(reader.row, reader.line)
     if not reader.row.all(value => value.is_blank()) { return true }
   }
 }
 
+const line_break: Str = "a cell can't have a line break, so look for a stray quote"
+
 // A stray quote takes everything up to the next one into its cell, and that can be well-formed CSV.
-fn check_quotes(cells: [Text], line: Size) {
+fn check_one_line(cells: [Text], line: Size) {
   claim succeeds == playlist_rules.is_one_line(cells)
 
-  if cells.any(text => text.has('\n') and text.bytes.count(byte => byte == ',') >= cells.size - 1) {
-    fail Mistake { message: "line {line}: a cell has whole rows in it, so look for a stray quote" }
+  if cells.any(text => text.has('\n') or text.has('\r')) {
+    fail Mistake { message: "line {line}: {line_break}" }
   }
 }
 
@@ -221,8 +227,6 @@ fn parse_item(row: Row, default_load: Ms) -> Item {
   if row.cells.size != row.names.size {
     fail mistake(row, "a row has a different number of cells than the header")
   }
-
-  check_quotes(row.cells, row.line)
 
   audio = Audio.of(cell(row, "file"))
     else fail mistake(row, "file can't be blank or have control characters")

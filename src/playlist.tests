@@ -78,7 +78,8 @@ test "a mistake in a row is reported with its line" {
   (row, problem) = each(
     ("advert,,a,10,,,,", "kind must be song or link"),
     ("song,,,10,,,,", "file can't be blank or have control characters"),
-    ("song,,\"a\nEND\",10,,,,", "file can't be blank or have control characters"),
+    ("song,,a\tb,10,,,,", "file can't be blank or have control characters"),
+    ("song,,\"a\nEND\",10,,,,", "a cell can't have a line break, so look for a stray quote"),
     ("song,,a,,,,,", "length can't be blank"),
     ("song,,a,0,,,,", "length can't be 0"),
     ("song,,a,10,10.001,,,", "intro_end is past the end of the song"),
@@ -92,17 +93,34 @@ test "a mistake in a row is reported with its line" {
 
 test "a quote that's closed on a later line doesn't swallow the rows between" {
   rows = "song,\"Heroes,a.flac,3:00,,,,\nlink,Ann,ann.wav,5,,,,\nsong,Blue 12\",b.flac,7:00,,,,\n"
-  expect problem_with("{header}{rows}")
-    == "line 2: a cell has whole rows in it, so look for a stray quote"
+  expect problem_with("{header}{rows}") == "line 2: {line_break}"
 }
 
-test "a cell may still have commas and line breaks" {
-  note = "\"Retake, if you can,\nsince it's quiet\""
+test "a cell may have commas" {
+  note = "\"Retake, if you can, since it's quiet\""
   expect parse("notes,{header}{note},link,\"a,b,c,d,e,f,g,h,i,j\",a,5,,,,\n", 2000).size == 1
 }
 
-test "an item's line is where its row begins, past any line breaks in earlier cells" {
-  rows = "link,\"Ann\nand Ben\",a,5,,,,\n\nlink,,b,5,,,,\n"
+test "no cell may have a line break, even in the headings or a row that's otherwise blank" {
+  var rows = csv.rows("notes,{header},link,Ann,a,5,,,,\n,,,,,,,,\n", ',')
+  at = each(0..3)
+  column = each(0..9)
+  rows[at][column] = "\"{rows[at][column]}{each("\n", "\r", "\r\n")}\""
+  expect problem_with(rows.map(row => row.join(",")).join("\n")) == "line {at + 1}: {line_break}"
+}
+
+test "a line break is traced to where its row begins, even if the row is malformed" {
+  (rows, problem) = each(
+    ("link,\"A,a,5,,,,\n\nlink,\"B\",b,5,,,,", "line 4: there's text after a cell's closing quote"),
+    ("link,A\rB,a,5,,,,", "line 2: a CR isn't followed by an LF"),
+  )
+  expect problem_with("{header}{rows}\n") == "line 2: {line_break} ({problem})"
+}
+
+expect problem_with("{header}link,\"A,a,5,,,,\nlink,B,b,5,,,,\n") == "line 2: a quote isn't closed"
+
+test "an item's line counts the blank lines above it" {
+  rows = "link,Ann,a,5,,,,\r\n\r\n\nlink,,b,5,,,,\n"
   expect parse("{header}{rows}", 2000).map(item => item.line) == [2, 5]
 }
 
@@ -178,17 +196,24 @@ fn cells_of(item: Item) -> List<Text> {
 }
 
 // The claims take the library's word for how a file splits into cells.
-test "any playlist is accepted and reads back, with its columns in any order" (
+test "any playlist with no line break in a title reads back, with its columns in any order" (
   first: Item,
   others: List<Item>,
   seed: u32,
   line_ending: csv.LineEnding,
 ) {
+  keeps_line_breaks = each(false, true)
   var items = List<Item>(), line = 2
   for item in [first] + others {
+    title = if keeps_line_breaks {
+      item.title
+    } else {
+      item.title.replace("\n", "").replace("\r", "")
+    }
+
     // Spaces around a cell are dropped, so these names have none.
-    items.push(Item { ..item, title: "({item.title})", audio: "({item.audio})", line })
-    line += 1 + item.title.count("\n")
+    items.push(Item { ..item, title: "({title})", audio: "({item.audio})", line })
+    line += 1
     if item.timing is :filler(_) {
       items.push(Item { ..pinned(item.length, link(1)), line })
       line += 1
@@ -205,8 +230,8 @@ test "any playlist is accepted and reads back, with its columns in any order" (
   }
 
   text = writer.take_text()
-  if items.any(item => item.title.has('\n') and item.title.count(",") >= headings.size - 1) {
-    expect problem_with(text).ends_with("look for a stray quote")
+  if items.first_where(item => item.title.has('\n') or item.title.has('\r')) is some(broken) {
+    expect problem_with(text) == "line {broken.line}: {line_break}"
   } else {
     expect parse(text, 2000) == items
   }
