@@ -601,6 +601,15 @@ test "wherever the disk fails, it only succeeds with the folder's permissions ke
   })
 }
 
+test "a night that's killed as it's saved is never in the wrong group" with scenarios {
+  with_tool(() => {
+    prepare_folder(0o2750, 50)
+    simulate(only: [:crash], () => { _ = run_command("write night.csv out") })
+    expect mode_and_group("out") == (0o2750, 50)
+    if mode_and_group("out/hour-01.cue") is some(found) { expect found == (0o644, 50) }
+  })
+}
+
 test "a disk that has no permissions still takes a night in an empty folder" with scenarios {
   with_tool(() => {
     prepare_folder(0o755, 0)
