@@ -32,6 +32,9 @@ pub fn save(folder: Path, night: Playout) {
     file_trees.TreeWriter.add_file.calls.size == night.cue_files.size + 1
   }
 
+  // Access is settled before the first file is made, so none is ever there with the wrong access.
+  claim before keep_access(_, _) { add_file never called }
+
   claim never uses files except [
     file_trees.save_tree_with,
     file_trees.TreeWriter.add_file,

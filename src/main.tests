@@ -538,14 +538,15 @@ test "a folder with anything in it is left alone" with scenarios {
   })
 }
 
-// Makes the empty folder `out`, as an engineer would for the playout machine's group.
-fn prepare_folder(mode: Int, group: Int) {
+// Makes an empty folder, as an engineer would for the playout machine's group.
+fn prepare_folder(mode: Int, group: Int, folder: Path = "out") {
   scenarios.main_host()
     .run_function(
       () => {
-        file_details.make_folder("out", 0o700)
-        file_details.chown("out", none, group)
-        file_details.chmod("out", mode)
+        file_details.make_folder(folder, 0o700)
+        file_details.chown(folder, none, group)
+        file_details.chmod(folder, mode)
+        io.sync(folder)
       } catch e {
         panic("{e}")
       }
@@ -607,6 +608,34 @@ test "a night that's killed as it's saved is never in the wrong group" with scen
     simulate(only: [:crash], () => { _ = run_command("write night.csv out") })
     expect mode_and_group("out") == (0o2750, 50)
     if mode_and_group("out/hour-01.cue") is some(found) { expect found == (0o644, 50) }
+  })
+}
+
+fn names_in(folder: Path) -> List<Text> {
+  scenarios.main_host().run_function(() => io.list_names(folder) catch e { panic("{e}") })
+}
+
+test "however a run ends, an empty folder is as it was, or has the whole night with its access"
+    with scenarios {
+  with_tool(() => {
+    (mode, files_group) = each((0o2750, 50), (0o775, 0))
+    prepare_folder(0o2775, 77, "station")
+    prepare_folder(mode, 50, "station/out")
+    result = simulate(() => run_command("write night.csv station/out"))
+
+    expect mode_and_group("station/out") == (mode, 50)
+    if names_in("station/out").is_empty() {
+      expect result.exit_code != 0
+      expect run_command("write night.csv station/out").exit_code == 0
+      expect mode_and_group("station/out") == (mode, 50)
+    }
+
+    expect run_command("write night.csv plain").exit_code == 0
+    expect names_in("station/out") == names_in("plain")
+    for name in names_in("plain") {
+      expect mode_and_group("station/out/{name}") == (0o644, files_group)
+      expect read_file("station/out/{name}") == read_file("plain/{name}")
+    }
   })
 }
 

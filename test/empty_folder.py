@@ -1,7 +1,7 @@
 #!/usr/bin/env python3
 """Has the built program, $PROGRAM, write nights into empty folders on a real disk, since the
 simulated one has no ACLs. Access is judged by owners, groups, modes and ACLs."""
-import os, pathlib, stat, struct, subprocess, sys, tempfile
+import os, pathlib, random, stat, struct, subprocess, sys, tempfile
 
 NIGHT = pathlib.Path(__file__).resolve().parent.parent / "examples/night.csv"
 NAMES = ["hour-01.cue", "running-order.txt"]
@@ -77,3 +77,15 @@ check((MINE, 0o755, None, group_writes), (MINE, 0o755), umask=0o022)
 
 # The playout user is let in by tonight's ACLs.
 check((MINE, 0o755), (MINE, 0o750, playout_reads, playout_reads), umask=0o027)
+
+
+def draw_access(rng):
+    acls = [None, None, group_writes, playout_reads]
+    mode = 0o700 | rng.randrange(0o100) | rng.choice([0, stat.S_ISGID]) | rng.choice([0, stat.S_ISVTX])
+    return rng.choice([MINE, THEIRS]), mode, rng.choice(acls), rng.choice(acls)
+
+
+# It's the same for any two folders and any umask.
+rng = random.Random(1)
+for _ in range(200):
+    check(draw_access(rng), draw_access(rng), umask=rng.randrange(0o100))
