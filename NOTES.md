@@ -18,6 +18,7 @@
 11. `--breath` of a song's intro plays after a link's last word, and as much of its outro before a link's first, or all of it if it's shorter. With a breath of 0, nothing waits for this.
 12. The running order's "Voice in" and "Voice out" show where the voices really are, with no breath added.
 13. Every line under an accepted playlist's headings, unless it's blank, is exactly one item.
+14. However a run ends, an empty folder is either as it was, or holds the whole night with the right access.
 
 ## Other rules that a user would notice
 - Times count from the start of the stream, and not by the wall clock, so a change of the clocks makes no difference.
@@ -37,7 +38,7 @@
 - The running order cuts a title at 200 bytes, and ends it with "…".
 - In a line about a filler, a character of the file's name that's unsafe to print is shown as "�".
 - The same audio file may be listed more than once.
-- An empty folder is replaced by a new one, so it has to be yours, and can't be a link or be named as `.`. Its group, permissions and ACL are copied just after the save, but a default ACL isn't.
-- Exit code 3 can leave the whole night in place, if what failed was the last sync, copying the permissions or printing the report.
+- An empty folder is replaced by a new one, which has the access that it had as the save began. Its other extended attributes aren't kept, and a program that has it open still sees the old one. It can't be a link or be named as `.`.
+- Exit code 3 can leave the whole night in place, if what failed was the last sync or printing the report.
 - A run that's killed as it saves leaves a private folder, .partial-tree-of-NAME, beside the one that you named. The next run for that name removes it.
 - `timeline` reads the files named hour-*.cue and no others. It refuses a night whose files were edited or renamed by hand, and doesn't look at the running order.

@@ -20,9 +20,18 @@ Build it with `stet release -o out/segue`, which needs a C compiler. Keep the wh
     0:00:00.000  0:00:21.400  A       links/ann-1.wav
     0:00:08.900  0:03:43.900  B       music/harbour.flac
 
-`write` makes a folder, which has to be new or empty. An empty one keeps its group and permissions. It holds the running order, and a cue file such as hour-01.cue for each hour in which an item starts. legacy/cues.h describes their format. `timeline` prints what the old reader finds in such a folder.
+`write` makes a folder, which has to be new or empty. It holds the running order, and a cue file such as hour-01.cue for each hour in which an item starts. legacy/cues.h describes their format. `timeline` prints what the old reader finds in such a folder.
 
 The exit code is 1 for a mistake in the playlist or the cue files or a pinned item that would be late, 2 for a wrong option or input that can't be read, 3 if output can't be written, and 4 if the old reader disagrees with the new writer or the running order.
+
+## Writing into an empty folder
+The folder keeps its group, mode, ACL and default ACL, and the night's files get the group, mode and ACL that any other file made there would. However a run ends, the folder is either as it was, or holds the whole night with that access.
+
+To do that, `write` builds a folder beside it with the same access, and puts that in its place. So it exits with 3, says why and leaves the folder as it was, unless:
+- The folder is yours, and you can write both in it and in the folder above it. It can't be a mount point.
+- You may give a folder its group and mode, which usually means that you're in that group.
+- Any ACLs are Linux's POSIX ones. Other kinds, such as NFSv4's, aren't copied.
+- Its name is at most 238 bytes.
 
 ## The playlist
 It's a CSV file in UTF-8, with a row for each item in the order of play, as in [examples/night.csv](examples/night.csv). It needs each of these columns once, except that start_at and min_play are optional. It may have others.
@@ -117,6 +126,7 @@ A cut song's cue has the shorter length, and any marks beyond the cut move to th
 **Proved of `write`** (src/main.stet, src/cue_folder.stet):
 - A night is only saved after passing those checks. It's the night in the playlist that you named, with your `--load` and `--breath`, and it goes to the folder that you named.
 - That folder is given each of the night's files, and no other.
+- If it was an empty folder, the step that copies its access has succeeded before any of the files is made. What that step does is only tested.
 - Before the save, each stretch of dead air gets a warning with its start and length.
 - The report and exit code 0 only come after the save. The report has the number of items, the night's length and the total of dead air.
 - Each filler that's cut or left out gets a note, and no other does. The notes come in order, at the start of the report and the end of the running order.
@@ -131,6 +141,6 @@ The proofs take Stet's own libraries on trust, including how a CSV file splits i
 - The running order's other columns, such as "Voice in" and "Voice out", the item's number and the cause in a warning, what the notes about fillers say, the wording of mistakes, the playlist's line numbers, that a late night exits with 1, and what `timeline` prints.
 - All of the C. It runs in a sandbox, with no access to your files.
 - That the checked bytes reach the disk, and that the folder appears whole or not at all, whatever fails.
-- That an empty folder keeps its group and permissions. A default ACL isn't kept, so the night's files don't inherit it.
+- That an empty folder keeps its access and passes it on to the files, from the moment that the night appears. ACLs are tested on a real disk, and kills and power cuts on a simulated one.
 
 A million items take about 2.5 seconds and 900 MB.

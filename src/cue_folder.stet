@@ -4,11 +4,10 @@ import file_details
 import file_trees
 import io
 import system
+import unix { Process }
+import ./folder_access
 import ./legacy { CueFile }
 import ./playout { Playout }
-
-// The bit of a folder's mode that gives its group to the files made in it.
-const set_group_id = 0o2000
 
 // Makes the folder appear whole or not at all. One that has anything in it may be on air, so it's
 // never replaced.
@@ -33,33 +32,40 @@ pub fn save(folder: Path, night: Playout) {
   }
 
   // Access is settled before the first file is made, so none is ever there with the wrong access.
-  claim before keep_access(_, _) { add_file never called }
+  claim before folder_access.pass_on(_, _) { add_file never called }
+  claim before add_file(_, _, _) {
+    any open_if_present(_) returned found {
+      found is none or folder_access.pass_on(path: folder) returned _
+    }
+  }
 
   claim never uses files except [
     file_trees.save_tree_with,
     file_trees.TreeWriter.add_file,
     files.read,
-    keep_access,
+    folder_access.pass_on,
   ]
+
+  replaced = open_if_present(folder)
 
   // The playout machine may run as another user, so the files aren't private.
   options = system.TreeOptions {
     max_total_bytes: Size.largest(),
     max_entries: Size.largest(),
     mode: 0o666,
-    allow_empty_target: true,
+    allow_empty_target: replaced is not none,
   }
 
-  replaced = open_if_present(folder)
   file_trees.save_tree_with(folder, options, (edit tree) => {
+    if replaced is some(empty) { folder_access.pass_on(empty, folder) }
     for file in night.cue_files { add_file(edit tree, file.name, file.contents) }
     add_file(edit tree, "running-order.txt", night.running_order)
-  })
-
-  if replaced is some(empty) {
-    keep_access(empty, folder) catch e {
-      fail error.other("the night is saved, but the folder lost its permissions: {e.reason}")
+  }) catch e {
+    if e.code == "exists" and replaced is some(found) and is_anothers_empty_folder(found) {
+      fail error.other("an empty folder has to be yours, or its owner can't be kept")
     }
+
+    fail e
   }
 }
 
@@ -68,26 +74,8 @@ fn open_if_present(folder: Path) -> io.Folder? {
   if stat.kind is :folder { io.Folder.open_to_read(folder) } else { none }
 }
 
-// A save puts a new folder in place of an empty one, which may have been shared with the playout
-// machine. This shares the new one in the same way.
-fn keep_access(empty: io.Folder, folder: Path) {
-  claim never uses files except [
-    files.read,
-    io.Folder.open_to_edit,
-    file_details.copy_permissions,
-    file_details.set_metadata,
-    io.Folder.sync_tree,
-  ]
-
-  before = file_details.metadata_of(empty)
-  saved = io.Folder.open_to_edit(folder)
-  if not file_details.copy_permissions(empty, saved) { fail io.error(folder, :denied) }
-  file_details.set_metadata(saved, mode: before.mode)
-  if before.mode & set_group_id != 0 {
-    for name in saved.list_names() { file_details.set_metadata(saved, name, group: before.group) }
-  }
-
-  saved.sync_tree()
+fn is_anothers_empty_folder(folder: io.Folder) -> Bool {
+  file_details.metadata_of(folder).user != Process.user() and folder.list_names().is_empty()
 }
 
 fn add_file(edit tree: file_trees.TreeWriter, name: Str, contents: [u8]) {

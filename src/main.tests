@@ -4,6 +4,7 @@ import server/scenarios {
   CommandResult, check_all_or_nothing, check_concurrent, read_file, read_file_bytes, remove_file,
   run_command, write_file,
 }
+import unix { FileControl }
 import ./legacy { Track }
 
 const header: Str = "kind,title,file,length,intro_end,outro_start,fade_start,load\n"
@@ -621,6 +622,7 @@ test "however a run ends, an empty folder is as it was, or has the whole night w
     (mode, files_group) = each((0o2750, 50), (0o775, 0))
     prepare_folder(0o2775, 77, "station")
     prepare_folder(mode, 50, "station/out")
+    expect run_command("write night.csv plain").exit_code == 0
     result = simulate(() => run_command("write night.csv station/out"))
 
     expect mode_and_group("station/out") == (mode, 50)
@@ -630,12 +632,47 @@ test "however a run ends, an empty folder is as it was, or has the whole night w
       expect mode_and_group("station/out") == (mode, 50)
     }
 
-    expect run_command("write night.csv plain").exit_code == 0
     expect names_in("station/out") == names_in("plain")
     for name in names_in("plain") {
       expect mode_and_group("station/out/{name}") == (0o644, files_group)
       expect read_file("station/out/{name}") == read_file("plain/{name}")
     }
+  })
+}
+
+test "an empty folder whose access can't be kept is left as it was" with scenarios {
+  with_tool(() => {
+    prepare_folder(0o2750, 50)
+    reason = match each("refused", "ignored", "failed") {
+      "refused" => {
+        FileControl.chown_in.answer_next(:failed(:denied))
+        FileControl.chown_in.answer_next(:failed(:denied))
+        ", so check that you're in its group"
+      }
+      "ignored" => {
+        for _ in 0..2 { FileControl.chmod_in.answer_next(:done) }
+        ", so check that you're in its group"
+      }
+      else => {
+        FileControl.chmod_in.answer_next(:failed(:read_only))
+        ": the disk is read-only"
+      }
+    }
+
+    expect run_command("write night.csv out")
+      == refusal(3, "out: its group, permissions and ACLs can't be kept{reason}")
+    expect mode_and_group("out") == (0o2750, 50) and names_in("out").is_empty()
+  })
+}
+
+test "someone else's empty folder is left as it was" with scenarios {
+  with_tool(() => {
+    prepare_folder(0o777, 50)
+    scenarios.main_host()
+      .run_function(() => file_details.chown("out", 5, none) catch e { panic("{e}") })
+    expect run_command("write night.csv out")
+      == refusal(3, "out: an empty folder has to be yours, or its owner can't be kept")
+    expect mode_and_group("out") == (0o777, 50) and names_in("out").is_empty()
   })
 }
 

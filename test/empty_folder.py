@@ -41,11 +41,15 @@ def set_access(folder, group, mode, acl=None, default_acl=None):
             os.setxattr(folder, name, value)
 
 
-def check(station_access, tonight_access, umask):
+def write(folder):
+    return subprocess.run([os.environ["PROGRAM"], "write", NIGHT, folder], capture_output=True, text=True)
+
+
+def check(station_access, tonight_access, umask, name="tonight", leftover=None):
     """The folder keeps its access, and the night's files get what any other file there would."""
     os.umask(umask)
-    with tempfile.TemporaryDirectory(dir=".") as name:
-        station, tonight = pathlib.Path(name), pathlib.Path(name, "tonight")
+    with tempfile.TemporaryDirectory(dir=".") as top:
+        station, tonight = pathlib.Path(top), pathlib.Path(top, name)
         set_access(station, *station_access)
         tonight.mkdir()
         set_access(tonight, *tonight_access)
@@ -53,9 +57,13 @@ def check(station_access, tonight_access, umask):
         expected = [access_of(tonight)] + [access_of(tonight / "other")] * len(NAMES)
         (tonight / "other").unlink()
 
-        subprocess.run([os.environ["PROGRAM"], "write", NIGHT, tonight], check=True, stdout=subprocess.DEVNULL)
-        assert os.listdir(station) == ["tonight"] and sorted(os.listdir(tonight)) == NAMES
-        found = [access_of(tonight / name) for name in ["", *NAMES]]
+        if leftover:
+            (station / leftover).mkdir(parents=True)
+
+        result = write(tonight)
+        assert result.returncode == 0, result.stderr
+        assert sorted(os.listdir(tonight)) == NAMES and (leftover or os.listdir(station) == [name])
+        found = [access_of(tonight / file) for file in ["", *NAMES]]
         assert found == expected, (station_access, tonight_access, oct(umask), found, expected)
 
 
@@ -77,6 +85,18 @@ check((MINE, 0o755, None, group_writes), (MINE, 0o755), umask=0o022)
 
 # The playout user is let in by tonight's ACLs.
 check((MINE, 0o755), (MINE, 0o750, playout_reads, playout_reads), umask=0o027)
+
+# A killed run's private folder that has since been shared isn't taken for this run's.
+check((THEIRS, 0o2775), (MINE, 0o755), umask=0o002, leftover=".partial-tree-of-tonight/.partial-tree-1")
+
+# README.md gives the longest name.
+check((THEIRS, 0o2775), (MINE, 0o755), umask=0o002, name="x" * 238)
+with tempfile.TemporaryDirectory(dir=".") as top:
+    too_long = pathlib.Path(top, "x" * 239)
+    too_long.mkdir()
+    result = write(too_long)
+    assert result.returncode == 3 and "over 238 bytes" in result.stderr, result
+    assert os.listdir(top) == [too_long.name] and os.listdir(too_long) == []
 
 
 def draw_access(rng):
