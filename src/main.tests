@@ -676,6 +676,33 @@ test "someone else's empty folder is left as it was" with scenarios {
   })
 }
 
+fn make_link(target: Path, at: Path) {
+  scenarios.main_host()
+    .run_function(() => file_details.make_symlink(target, at) catch e { panic("{e}") })
+}
+
+test "a folder that's given as . or through a link is refused, with the reason" with scenarios {
+  with_tool(() => {
+    prepare_folder(0o755, 0)
+    make_link("out", "tonight")
+    folder = each(".", "./", "out/.", "out/..", "tonight", "tonight/", "tonight/.")
+    expect run_command("write night.csv {folder}") == refusal(
+      3,
+      "{folder}: the folder has to be given by its own name, and not as . or through a link",
+    )
+    expect names_in("out").is_empty()
+  })
+}
+
+test "a link above the folder is followed" with scenarios {
+  with_tool(() => {
+    prepare_folder(0o2750, 50, "other/out")
+    make_link("other", "station")
+    expect run_command("write night.csv {each("station/out", "./station/out/")}").exit_code == 0
+    expect mode_and_group("other/out/hour-01.cue") == (0o644, 50)
+  })
+}
+
 test "a disk that has no permissions still takes a night in an empty folder" with scenarios {
   with_tool(() => {
     prepare_folder(0o755, 0)
