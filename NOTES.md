@@ -38,7 +38,7 @@
 - The running order cuts a title at 200 bytes, and ends it with "…".
 - In a line about a filler, a character of the file's name that's unsafe to print is shown as "�".
 - The same audio file may be listed more than once.
-- An empty folder is replaced by a new one, which has the access that it had as the save began. Its other extended attributes aren't kept, and a program that has it open still sees the old one. It can't be a link or be named as `.`.
+- An empty folder is replaced by a new one, which has the access that it had as the save began. Its other extended attributes aren't kept, and a program that has it open still sees the old one.
 - Exit code 3 can leave the whole night in place, if what failed was the last sync or printing the report.
 - A run that's killed as it saves leaves a private folder, .partial-tree-of-NAME, beside the one that you named. The next run for that name removes it.
 - `timeline` reads the files named hour-*.cue and no others. It refuses a night whose files were edited or renamed by hand, and doesn't look at the running order.

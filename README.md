@@ -20,7 +20,7 @@ Build it with `stet release -o out/segue`, which needs a C compiler. Keep the wh
     0:00:00.000  0:00:21.400  A       links/ann-1.wav
     0:00:08.900  0:03:43.900  B       music/harbour.flac
 
-`write` makes a folder, which has to be new or empty. It holds the running order, and a cue file such as hour-01.cue for each hour in which an item starts. legacy/cues.h describes their format. `timeline` prints what the old reader finds in such a folder.
+`write` makes a folder, which has to be new or empty. Give it by its own name, and not as `.` or through a symbolic link, though the folders above it may be links. It holds the running order, and a cue file such as hour-01.cue for each hour in which an item starts. legacy/cues.h describes their format. `timeline` prints what the old reader finds in such a folder.
 
 The exit code is 1 for a mistake in the playlist or the cue files or a pinned item that would be late, 2 for a wrong option or input that can't be read, 3 if output can't be written, and 4 if the old reader disagrees with the new writer or the running order.
 

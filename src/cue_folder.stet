@@ -70,8 +70,14 @@ pub fn save(folder: Path, night: Playout) {
 }
 
 fn open_if_present(folder: Path) -> io.Folder? {
-  stat = try io.stat(folder)
-  if stat.kind is :folder { io.Folder.open_to_read(folder) } else { none }
+  kind = file_details.metadata(folder, follow: false)?.kind
+
+  // The night is put in place by renaming it to the folder's own name.
+  if folder.name() is none or kind == some(:link) {
+    fail error.other("the folder has to be given by its own name, and not as . or through a link")
+  }
+
+  if kind == some(:folder) { io.Folder.open_to_read(folder) } else { none }
 }
 
 fn is_anothers_empty_folder(folder: io.Folder) -> Bool {
