@@ -3,7 +3,7 @@
 import ./legacy { Player }
 import ./playlist { Item, Marks }
 import ./rules { end_of }
-import ./schedule { Change, Late, Slot }
+import ./schedule { Change, Late, Schedule, Slot }
 import ./timecode { Ms }
 
 // The slots are what's played of the first `count` items, in order. There's a change for each of
@@ -132,6 +132,17 @@ pub spec fn could_start_on(
   }
 }
 
+// The items before some pinned one make a night, and that one would be this late after it.
+pub spec fn is_refusal_of(items: [Item], late: Late, breath: Ms) -> Bool {
+  any count in 0..items.size {
+    any night: Schedule {
+      is_night_of(items, count, night.slots, night.changes, breath)
+        and rules.pins_are_on_time(night.slots)
+        and is_late(items, count, night.slots, late, breath)
+    }
+  }
+}
+
 // The pinned item at this position would be this late after the slots, with none of its fillers.
 pub spec fn is_late(items: [Item], at: Int, slots: [Slot], late: Late, breath: Ms) -> Bool {
   0 <= at < items.size
@@ -146,4 +157,10 @@ pub spec fn is_late(items: [Item], at: Int, slots: [Slot], late: Late, breath: M
 pub spec fn keeps_all_but_fillers(items: [Item], slots: [Slot]) -> Bool {
   slots.map(slot => slot.item).filter(item => item.timing is not :filler(_))
     == items.filter(item => item.timing is not :filler(_))
+}
+
+// A night that opens with a link is never refused for news that's pinned to the link's end.
+pub proof fn news_may_follow_a_link(open: Item, news: Item, late: Late, breath: Ms) {
+  require open.kind is :link, open.timing is :ordinary, news.timing == :pinned(open.length)
+  claim not is_refusal_of([open, news], late, breath)
 }

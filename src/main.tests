@@ -158,6 +158,23 @@ test "a pinned item that would be late is named, and no folder is made" with sce
   })
 }
 
+test "only the first pinned item that's really late is named, with its delay" with scenarios {
+  with_tool(() => {
+    write_file(
+      "night.csv",
+      timed_header + """
+        link,Open,open.wav,0:20,,,,,
+        link,News,news.wav,1:00,,,,,0:20
+        song,Harbour,harbour.flac,3:20,0:15,3:10,3:05,,
+        link,Weather,weather.wav,0:30,,,,,4:14
+        link,Close,close.wav,0:10,,,,,4:20
+        """,
+    )
+    expect run_command("write night.csv out")
+      == refusal(1, "night.csv: line 5: would start 0:00:01.000 late")
+  })
+}
+
 const filler_header: Str = header.replace("\n", ",start_at,min_play\n")
 
 test "fillers are played, cut and left out to hit the news, and I'm told of each" with scenarios {

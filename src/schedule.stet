@@ -42,15 +42,7 @@ pub fn arrange(items: [Item], breath: Ms = 0) -> Schedule {
   claim if succeeds { filler_rules.keeps_all_but_fillers(items, result.slots) }
 
   // A night is only refused for its first late item.
-  claim if fails Late(late) {
-    any count in 0..items.size {
-      any night: Schedule {
-        filler_rules.is_night_of(items, count, night.slots, night.changes, breath)
-          and rules.pins_are_on_time(night.slots)
-          and filler_rules.is_late(items, count, night.slots, late, breath)
-      }
-    }
-  }
+  claim if fails Late(late) { filler_rules.is_refusal_of(items, late, breath) }
 
   var desk = Desk { breath }, slots = List<Slot>(), changes = List<Change>(), next_pin = 0
   for at, item in items {
