@@ -164,3 +164,22 @@ pub proof fn news_may_follow_a_link(open: Item, news: Item, late: Late, breath: 
   require open.kind is :link, open.timing is :ordinary, news.timing == :pinned(open.length)
   claim not is_refusal_of([open, news], late, breath)
 }
+
+// The rules leave no choice of start, player or cut. So what's proved to meet them is the answer.
+proof fn has_one_night(items: [Item], count: Int, a: Schedule, b: Schedule, breath: Ms) {
+  require is_night_of(items, count, a.slots, a.changes, breath)
+  require is_night_of(items, count, b.slots, b.changes, breath)
+  claim a.slots == b.slots
+}
+
+// A playlist that the rules can make a night of is never refused.
+pub proof fn good_night_is_not_refused(items: [Item], night: Schedule, late: Late, breath: Ms) {
+  require is_night_of(items, items.size, night.slots, night.changes, breath)
+  claim not is_refusal_of(items, late, breath)
+}
+
+// There's only one item and one delay that a playlist can be refused for.
+pub proof fn has_one_refusal(items: [Item], a: Late, b: Late, breath: Ms) {
+  require is_refusal_of(items, a, breath), is_refusal_of(items, b, breath)
+  claim a == b
+}
