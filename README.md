@@ -112,7 +112,8 @@ A cut song's cue has the shorter length, and any marks beyond the cut move to th
 - Speech stays `--breath` away from a song's singing, as far as that song's intro and outro allow. A song with no intro or outro gets no breath there.
 - An item starts no sooner than its loading time after every earlier item on its player has ended.
 - Every item but a filler is scheduled once, whole and in order. No item starts before an earlier song's fade, which a cut may have moved.
-- A pinned item starts at its time to the millisecond, or the night is refused. Whether a refusal is right is only tested, as below.
+- A pinned item starts at its time to the millisecond, or the night is refused.
+- A night is only refused for its first pinned item that these rules make late, with none of that item's fillers played, and the delay is exact. The rules allow just one answer, so a night that can be scheduled by them is never refused.
 - Each filler is played whole, cut or left out as the four rules above say.
 - Each item that isn't pinned starts as early as these rules allow on any player, with voices kept in the playlist's order. The items before it aren't moved to help, so the night may not be the shortest possible.
 - There's silence before an item only if it's pinned, or no player could have had it ready sooner.
@@ -135,10 +136,9 @@ The proofs take Stet's own libraries on trust, including how a CSV file splits i
 
 **Only tested:**
 - That a good night passes the checks.
-- That a night is only refused as late if a pinned item would be late even without its fillers, that the first such item is named, and how late it would be.
 - That each line under the headings is exactly one item unless it's blank. That follows from what's proved of rows and cells, if the CSV library splits them rightly.
 - That `--breath` is 0 by default, and that one that isn't a time exits with 2.
-- The running order's other columns, such as "Voice in" and "Voice out", the item's number and the cause in a warning, what the notes about fillers say, the wording of mistakes, the playlist's line numbers, that a late night exits with 1, and what `timeline` prints.
+- The running order's other columns, such as "Voice in" and "Voice out", the item's number and the cause in a warning, what the notes about fillers say, the wording of mistakes, the playlist's line numbers, that a late night prints its line and delay and exits with 1, and what `timeline` prints.
 - All of the C. It runs in a sandbox, with no access to your files.
 - That the checked bytes reach the disk, and that the folder appears whole or not at all, whatever fails.
 - That an empty folder keeps its access and passes it on to the files, from the moment that the night appears. ACLs are tested on a real disk, and kills and power cuts on a simulated one.

@@ -7,7 +7,7 @@ import ./playlist_rules
 import ./proofread
 import ./rules
 import ./running_order { DeadAir }
-import ./schedule { Change, Schedule, Slot }
+import ./schedule { Change, Late, Schedule, Slot }
 import ./timecode { Ms }
 
 // Only `prepare` makes one of these, so its files have been through the old reader.
@@ -40,6 +40,8 @@ pub fn prepare(items: [Item], breath: Ms = 0) -> Playout {
     result.breath == breath
       and filler_rules.is_night_of(items, items.size, result.slots, result.changes, breath)
   }
+
+  claim if fails Late(late) { filler_rules.is_refusal_of(items, late, breath) }
 
   claim if succeeds {
     result.notes == running_order.notes(result.changes)

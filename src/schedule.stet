@@ -197,8 +197,8 @@ fn Desk.is_ready_after(self, slot: Slot, item: Item, due: Time) -> Bool {
 }
 
 fn Desk.slot_at(self, start: Time, item: Item) -> Slot {
-  claim if filler_rules.is_first_start(@slots, item, start, @breath) {
-    filler_rules.is_usual_slot(@slots, result, @breath)
+  claim if filler_rules.could_start(@slots, item, start, @breath) {
+    filler_rules.has_usual_player(@slots, result, @breath)
   }
 
   Slot { item, player: @choose_player(start, item.load), start }
