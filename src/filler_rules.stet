@@ -187,25 +187,10 @@ pub proof fn news_may_follow_a_link(open: Item, news: Item, late: Late, breath: 
   claim not is_refusal_of([open, news], late, breath)
 }
 
-proof fn has_one_place(earlier: [Slot], a: Slot, b: Slot, breath: Ms) {
-  require a.item == b.item, is_placed(earlier, a, breath), is_placed(earlier, b, breath)
-  claim a == b
-}
-
 proof fn has_one_outcome(items: [Item], at: Int, earlier: [Slot], a: Slot?, b: Slot?, breath: Ms) {
   require 0 <= at < items.size
   require is_outcome(items, at, earlier, a, breath), is_outcome(items, at, earlier, b, breath)
   claim a == b
-
-  prove every x: Slot {
-    every y: Slot {
-      if x.item == y.item and is_placed(earlier, x, breath) and is_placed(earlier, y, breath) {
-        x == y
-      }
-    }
-  } by {
-    has_one_place(earlier, x, y, breath)
-  }
 }
 
 // `night` is `earlier` and then what's played of the last of its `count` items.
@@ -278,6 +263,7 @@ proof fn no_night_goes_on(
   decreases count
 
   if is_night_of(items, count, night.slots, night.changes, breath) {
+    // It would extend a shorter night. That has either just reached the late item, or passed it.
     has_earlier_night(items, count, night, breath)
     prove every earlier: Schedule {
       every played: Slot? {
