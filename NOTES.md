@@ -3,6 +3,7 @@
 ## Open questions
 - What if a song's intro or outro is shorter than `--breath`? Waiting out the rest would usually be dead air, which rule 6 forbids. So the breath is the whole of that intro or outro and no more, and nothing says that it was short. Another song that's still playing doesn't make up the rest.
 - Should a filler be cut if that leaves less than a breath before a pinned link? It is, even in the middle of its singing, since it's then a song with a short outro or none. Leaving it out would put dead air before the link.
+- Is a row blank if all that it holds is a quoted line break? It's refused, and not skipped, since its two lines have quotes on them and neither is an item (rule 13).
 
 ## Rules that must always hold
 1. Nobody talks over the singing.
@@ -34,7 +35,7 @@
 - Voices keep the playlist's order. A link waits for an earlier song's outro_start even if the song has no singing, and a song's intro_end waits for an earlier link's end. The breath goes by the same marks, and holds even with other items between the song and the link.
 - A time that's finer than a millisecond is refused, and not rounded. So is a length of 0.
 - In the playlist, headings and kinds may be in any case, spaces of any kind around a cell are dropped, and blank rows are skipped, even above the headings. Only the first mistake is reported.
-- Quoting is strict CSV, so a space outside a cell's quotes is refused, as is a quote in an unquoted cell. A row whose only content is a quoted line break isn't blank, since its lines have quotes on them, so it's refused too.
+- Quoting is strict CSV, so a space outside a cell's quotes is refused, as is a quote in an unquoted cell.
 - The running order cuts a title at 200 bytes, and ends it with "…".
 - In a line about a filler, a character of the file's name that's unsafe to print is shown as "�".
 - The same audio file may be listed more than once.

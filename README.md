@@ -73,7 +73,7 @@ Each item that isn't pinned starts as early as it can. A link waits for the fade
 There's no breath between two songs or two links. "Voice in" and "Voice out" show where the voices really are.
 
 ## Filling an hour
-Pin the news with start_at, and put spare songs directly before it, each with a min_play. End with a long instrumental whose min_play is 0, to take up whatever time is left. This is [examples/hour.csv](examples/hour.csv):
+Pin the news with start_at, and put spare songs directly before it, each with a min_play. End with a long instrumental whose min_play is 0, which can usually take up the time that's left. This is [examples/hour.csv](examples/hour.csv):
 
     kind,title,file,length,intro_end,outro_start,fade_start,load,start_at,min_play
     link,Ann opens the hour,links/ann-1.wav,0:20,,,,,,
@@ -97,6 +97,8 @@ A filler is a song that isn't pinned, with a min_play from 0 to its length, and 
 2. It's played whole if the pinned item could then still start on time by all the usual rules: fades, singing, speech, the breath and a loaded player.
 3. It's cut to end at exactly the pinned time, if that shortens it, leaves at least its min_play, and lets the pinned item start on time.
 4. Otherwise it's left out.
+
+That goes for the closing instrumental too. If it would take the only player that could load the news in time, it's left out, and any silence is dead air, with a warning.
 
 A cut song's cue has the shorter length, and any marks beyond the cut move to the cut. A filler that's left out has no cue, row or number, and isn't counted. The lines about fillers are also at the end of the running order.
 
