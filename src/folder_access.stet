@@ -25,7 +25,14 @@ data Access { user: Int, group: Int, mode: Int, acls: Map<Text, List<u8>> }
 
 // Call this as `file_trees.save_tree_with` begins to fill the folder at `path`, which is `empty`.
 pub fn pass_on(empty: io.Folder, path: Path) {
-  claim never uses files except [files.read, open_draft, copy_access]
+  claim never uses files except [
+    files.read,
+    FileInfo.open_parent,
+    file_details.folder_of,
+    file_details.copy_permissions,
+    file_details.set_metadata,
+    FileControl.set_attribute,
+  ]
 
   name = path.name() else panic("a save refuses a path with no name")
   if name.bytes.size > max_name_bytes {
