@@ -65,6 +65,7 @@ pub fn save(folder: Path, night: Playout) {
       fail error.other("an empty folder has to be yours, or its owner can't be kept")
     }
 
+    if e.code == "cross_device" { fail error.other("an empty folder can't be a mount point") }
     fail e
   }
 }

@@ -693,6 +693,16 @@ test "someone else's empty folder is left as it was" with scenarios {
   })
 }
 
+test "an empty folder that's a mount point is left as it was" with scenarios {
+  with_tool(() => {
+    prepare_folder(0o2750, 50)
+    scenarios.main_host().edit_disk(disk => disk.mount("out"))
+    expect run_command("write night.csv out")
+      == refusal(3, "out: an empty folder can't be a mount point")
+    expect mode_and_group("out") == (0o2750, 50) and names_in("out").is_empty()
+  })
+}
+
 fn make_link(target: Path, at: Path) {
   scenarios.main_host()
     .run_function(() => file_details.make_symlink(target, at) catch e { panic("{e}") })
@@ -740,9 +750,11 @@ table Rival | arguments: Str {
 
 test "two commands at once act as if one ran after the other" (first: Rival, second: Rival)
     with scenarios {
-  with_tool(
-    () => check_concurrent(first.arguments, second.arguments, reads: ["timeline out"], busy: [
+  with_tool(() => {
+    is_prepared = each(false, true)
+    if is_prepared { prepare_folder(0o2750, 50) }
+    check_concurrent(first.arguments, second.arguments, reads: ["timeline out"], busy: [
       "it's busy",
     ])
-  )
+  })
 }
