@@ -109,7 +109,7 @@ A cut song's cue has the shorter length, and any marks beyond the cut move to th
 - A playlist in UTF-8 is only refused if it's malformed CSV, a cell has a line break, a column is missing or repeated, there are no items, a row has a mistake, or a filler is out of place.
 - Times are read and printed exactly, to the millisecond.
 
-**Proved of the schedule,** for any playlist and any breath (src/rules.stet, src/filler_rules.stet):
+**Proved of the schedule,** for any playlist and any breath (src/schedule_rules.stet, src/start_rules.stet, src/filler_rules.stet, src/night_rules.stet):
 - Speech never overlaps marked singing or another link.
 - Speech stays `--breath` away from a song's singing, as far as that song's intro and outro allow. A song with no intro or outro gets no breath there.
 - An item starts no sooner than its loading time after every earlier item on its player has ended.

@@ -1,7 +1,7 @@
 // The new writer of cue files, and a check of their names. legacy/cues.h describes the format.
 import crc
 import ./legacy { CueFile, Entry, Unreadable }
-import ./rules
+import ./output_rules
 import ./schedule { Slot }
 import ./timecode
 
@@ -30,15 +30,15 @@ pub fn encode(slots: [Slot]) -> List<CueFile> {
 // The old reader never sees the files' names, so this checks them against the entries that it
 // found.
 pub fn check_names(files: [CueFile], entries: [Entry]) {
-  claim if succeeds { rules.are_filed_by_hour(files, entries) }
+  claim if succeeds { output_rules.are_filed_by_hour(files, entries) }
 
   var first = 0
   for index, file in files {
-    invariant first == rules.cues_in(files[..index])
+    invariant first == output_rules.cues_in(files[..index])
     invariant every k in 0..index {
       every i in 0..entries.size {
-        if rules.cues_in(files[..k]) <= i < rules.cues_in(files[..k + 1]) {
-          rules.is_named_for(files[k], entries[i])
+        if output_rules.cues_in(files[..k]) <= i < output_rules.cues_in(files[..k + 1]) {
+          output_rules.is_named_for(files[k], entries[i])
         }
       }
     }
@@ -52,7 +52,7 @@ pub fn check_names(files: [CueFile], entries: [Entry]) {
 }
 
 fn check_name(file: CueFile, entries: [Entry]) {
-  claim succeeds == every entry in entries { rules.is_named_for(file, entry) }
+  claim succeeds == every entry in entries { output_rules.is_named_for(file, entry) }
 
   for at, entry in entries {
     name = file_name(entry.start)

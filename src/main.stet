@@ -5,10 +5,10 @@ import system
 import ./cue_folder
 import ./cues
 import ./legacy { Legacy }
+import ./output_rules
 import ./playlist { Item }
 import ./playlist_rules
 import ./playout
-import ./rules
 import ./running_order { DeadAir }
 import ./schedule { Slot }
 import ./timecode
@@ -147,7 +147,7 @@ fn show_timeline(folder: cli.File) {
   // It only shows a night that the old reader accepts, with each cue in its own hour's file.
   claim before timeline.text(shown) {
     any Legacy.read_timeline(night) returned found {
-      found == shown and rules.are_filed_by_hour(night, found)
+      found == shown and output_rules.are_filed_by_hour(night, found)
     }
   }
 

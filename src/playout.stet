@@ -1,13 +1,15 @@
 // Turns a playlist into a night's files, and has the old reader check them.
 import ./cues
-import ./filler_rules
 import ./legacy { CueFile, Entry, Legacy }
+import ./night_rules
+import ./output_rules
 import ./playlist { Item }
 import ./playlist_rules
 import ./proofread
-import ./rules
 import ./running_order { DeadAir }
 import ./schedule { Change, Late, Schedule, Slot }
+import ./schedule_rules
+import ./start_rules
 import ./timecode { Ms }
 
 // Only `prepare` makes one of these, so its files have been through the old reader.
@@ -20,15 +22,15 @@ pub type Playout {
   pub readonly cue_files: List<CueFile>,
   pub readonly running_order: Text,
 }
-  claim rules.speech_is_clear(@slots)
-  claim rules.leaves_a_breath(@slots, @breath)
-  claim rules.players_have_time(@slots)
-  claim rules.waits_its_turn(@slots)
-  claim rules.has_no_needless_silence(@slots)
-  claim rules.starts_are_earliest(@slots, @breath)
-  claim rules.pins_are_on_time(@slots)
-  claim rules.is_dead_air_of(@dead_air, @slots)
-  claim rules.lists_dead_air(rules.above_notes(@running_order, @notes), @dead_air)
+  claim schedule_rules.speech_is_clear(@slots)
+  claim schedule_rules.leaves_a_breath(@slots, @breath)
+  claim schedule_rules.players_have_time(@slots)
+  claim schedule_rules.waits_its_turn(@slots)
+  claim schedule_rules.has_no_needless_silence(@slots)
+  claim start_rules.starts_are_earliest(@slots, @breath)
+  claim schedule_rules.pins_are_on_time(@slots)
+  claim output_rules.is_dead_air_of(@dead_air, @slots)
+  claim output_rules.lists_dead_air(output_rules.above_notes(@running_order, @notes), @dead_air)
 
 // The old reader didn't find what the new writer meant or printed, so one of them has a bug.
 pub data Disagreement { detail: Text }
@@ -38,10 +40,10 @@ pub fn prepare(items: [Item], breath: Ms = 0) -> Playout {
   proved require playlist_rules.fillers_lead_to_pins(items)
   claim if succeeds {
     result.breath == breath
-      and filler_rules.is_night_of(items, items.size, result.slots, result.changes, breath)
+      and night_rules.is_night_of(items, items.size, result.slots, result.changes, breath)
   }
 
-  claim if fails Late(late) { filler_rules.is_refusal_of(items, late, breath) }
+  claim if fails Late(late) { night_rules.is_refusal_of(items, late, breath) }
 
   claim if succeeds {
     result.notes == running_order.notes(result.changes)
@@ -53,9 +55,12 @@ pub fn prepare(items: [Item], breath: Ms = 0) -> Playout {
   claim if succeeds {
     any Legacy.read_timeline(files) returned found {
       files == result.cue_files
-        and rules.is_timeline_of(found, result.slots)
-        and rules.are_filed_by_hour(files, found)
-        and rules.lists_items(rules.above_notes(result.running_order, result.notes), found)
+        and output_rules.is_timeline_of(found, result.slots)
+        and output_rules.are_filed_by_hour(files, found)
+        and output_rules.lists_items(
+          output_rules.above_notes(result.running_order, result.notes),
+          found,
+        )
     }
   }
 

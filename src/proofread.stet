@@ -1,7 +1,7 @@
 // Reads the running order back from its text. A library lays out the table and proves nothing about
 // it, so this is how its times are known to have come through.
 import ./legacy { Entry }
-import ./rules
+import ./output_rules
 import ./running_order { DeadAir }
 import ./timecode
 
@@ -10,7 +10,7 @@ pub data Misprint { detail: Text }
 // Fails unless the text has a line for each of these entries and gaps, and for nothing else.
 pub fn check(text: Str, entries: [Entry], gaps: [DeadAir]) {
   claim if succeeds {
-    rules.lists_items(text, entries) and rules.lists_dead_air(text, gaps)
+    output_rules.lists_items(text, entries) and output_rules.lists_dead_air(text, gaps)
   }
 
   lines = text.split('\n').list()
@@ -22,17 +22,17 @@ pub fn check(text: Str, entries: [Entry], gaps: [DeadAir]) {
   item_rows = rows.filter(row => not is_dead_air(row))
   gap_rows = rows.filter(row => is_dead_air(row))
   prove lines == text.parts('\n')
-  prove rows == rules.rows_of(text)
-  prove item_rows == rows.filter(row => not rules.is_dead_air_row(row))
-  prove gap_rows == rows.filter(row => rules.is_dead_air_row(row))
-  prove item_rows == rules.rows_of(text).filter(row => not rules.is_dead_air_row(row))
-  prove gap_rows == rules.rows_of(text).filter(row => rules.is_dead_air_row(row))
+  prove rows == output_rules.rows_of(text)
+  prove item_rows == rows.filter(row => not output_rules.is_dead_air_row(row))
+  prove gap_rows == rows.filter(row => output_rules.is_dead_air_row(row))
+  prove item_rows == output_rules.rows_of(text).filter(row => not output_rules.is_dead_air_row(row))
+  prove gap_rows == output_rules.rows_of(text).filter(row => output_rules.is_dead_air_row(row))
   if item_rows.size != entries.size or gap_rows.size != gaps.size {
     fail Misprint { detail: "the running order has the wrong number of lines" }
   }
 
   for at, entry in entries {
-    invariant every i in 0..at { rules.is_row_of_item(item_rows[i], i + 1, entries[i]) }
+    invariant every i in 0..at { output_rules.is_row_of_item(item_rows[i], i + 1, entries[i]) }
 
     if not shows_item(item_rows[at], at + 1, entry) {
       fail Misprint { detail: "item {at + 1} is different in the running order" }
@@ -40,7 +40,7 @@ pub fn check(text: Str, entries: [Entry], gaps: [DeadAir]) {
   }
 
   for at, gap in gaps {
-    invariant every i in 0..at { rules.is_row_of_gap(gap_rows[i], gaps[i]) }
+    invariant every i in 0..at { output_rules.is_row_of_gap(gap_rows[i], gaps[i]) }
 
     if not shows_gap(gap_rows[at], gap) {
       fail Misprint {
@@ -51,13 +51,13 @@ pub fn check(text: Str, entries: [Entry], gaps: [DeadAir]) {
 }
 
 fn is_dead_air(row: Str) -> Bool {
-  claim result == rules.is_dead_air_row(row)
+  claim result == output_rules.is_dead_air_row(row)
 
   row.words().get(2) == "DEAD"
 }
 
 fn shows_item(row: Str, number: Int, entry: Entry) -> Bool {
-  claim if result { rules.is_row_of_item(row, number, entry) }
+  claim if result { output_rules.is_row_of_item(row, number, entry) }
 
   [printed_number, start, end, player, ..] = row.words().list() else return false
   printed_number == "{number}"
@@ -67,7 +67,7 @@ fn shows_item(row: Str, number: Int, entry: Entry) -> Bool {
 }
 
 fn shows_gap(row: Str, gap: DeadAir) -> Bool {
-  claim if result { rules.is_row_of_gap(row, gap) }
+  claim if result { output_rules.is_row_of_gap(row, gap) }
 
   [start, end, "DEAD", "AIR"] = row.words().list() else return false
   shows_time(start, gap.start) and shows_time(end, gap.start + gap.length)

@@ -1,8 +1,9 @@
 // The night as the presenters read it.
 import printf
 import unicode
-import ./rules
+import ./output_rules
 import ./schedule { Change, Slot, Time }
+import ./schedule_rules
 import ./timecode
 
 // Every row is as wide as the longest title, so one without a limit could fill the disk.
@@ -12,8 +13,8 @@ const max_title_bytes = 200
 pub data DeadAir { before: Size, start: Time, length: Time }
 
 pub fn dead_air(slots: [Slot]) -> List<DeadAir> {
-  proved require rules.waits_its_turn(slots)
-  claim rules.is_dead_air_of(result, slots)
+  proved require schedule_rules.waits_its_turn(slots)
+  claim output_rules.is_dead_air_of(result, slots)
 
   var gaps = List<DeadAir>(), sound_until: Time = 0
   for at, slot in slots {

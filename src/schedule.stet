@@ -1,9 +1,11 @@
 // Decides when each item starts, on which player, and how much of each filler is played.
 import ./filler_rules
 import ./legacy { Player }
+import ./night_rules
 import ./playlist { Item }
 import ./playlist_rules
-import ./rules
+import ./schedule_rules
+import ./start_rules
 import ./timecode { Ms }
 
 // Milliseconds from the start of the stream.
@@ -26,34 +28,34 @@ pub data Late { line: Size, delay: Time }
 pub fn arrange(items: [Item], breath: Ms = 0) -> Schedule {
   proved require playlist_rules.fillers_lead_to_pins(items)
   claim if succeeds {
-    rules.speech_is_clear(result.slots)
-      and rules.leaves_a_breath(result.slots, breath)
-      and rules.players_have_time(result.slots)
-      and rules.waits_its_turn(result.slots)
-      and rules.has_no_needless_silence(result.slots)
-      and rules.starts_are_earliest(result.slots, breath)
-      and rules.pins_are_on_time(result.slots)
+    schedule_rules.speech_is_clear(result.slots)
+      and schedule_rules.leaves_a_breath(result.slots, breath)
+      and schedule_rules.players_have_time(result.slots)
+      and schedule_rules.waits_its_turn(result.slots)
+      and schedule_rules.has_no_needless_silence(result.slots)
+      and start_rules.starts_are_earliest(result.slots, breath)
+      and schedule_rules.pins_are_on_time(result.slots)
   }
 
   claim if succeeds {
-    filler_rules.is_night_of(items, items.size, result.slots, result.changes, breath)
+    night_rules.is_night_of(items, items.size, result.slots, result.changes, breath)
   }
 
-  claim if succeeds { filler_rules.keeps_all_but_fillers(items, result.slots) }
+  claim if succeeds { night_rules.keeps_all_but_fillers(items, result.slots) }
 
   // A night is only refused for its first late item.
-  claim if fails Late(late) { filler_rules.is_refusal_of(items, late, breath) }
+  claim if fails Late(late) { night_rules.is_refusal_of(items, late, breath) }
 
   var desk = Desk { breath }, slots = List<Slot>(), changes = List<Change>(), next_pin = 0
   for at, item in items {
     invariant desk.slots == slots and desk.breath == breath
-    invariant filler_rules.is_night_of(items, at, slots, changes, breath)
-    invariant filler_rules.keeps_all_but_fillers(items[..at], slots)
-    invariant 0 <= next_pin <= items.size and filler_rules.are_fillers(items, at, next_pin)
+    invariant night_rules.is_night_of(items, at, slots, changes, breath)
+    invariant night_rules.keeps_all_but_fillers(items[..at], slots)
+    invariant 0 <= next_pin <= items.size and night_rules.are_fillers(items, at, next_pin)
     invariant if slots.last()?.item.timing is some(:filler(_)) {
       at <= next_pin < items.size
         and items[next_pin].timing is :pinned(due)
-        and filler_rules.could_start(slots, items[next_pin], due, breath)
+        and start_rules.could_start(slots, items[next_pin], due, breath)
     }
 
     earliest = desk.earliest_start(item)
@@ -90,13 +92,13 @@ type Desk {
   speech_until: Time = 0,
   finishes: [Time?; 3] = [none; 3],  // When each player ends its last item, if it has had one.
 }
-  claim rules.speech_is_clear(@slots)
-  claim rules.leaves_a_breath(@slots, @breath)
-  claim rules.players_have_time(@slots)
-  claim rules.waits_its_turn(@slots)
-  claim rules.has_no_needless_silence(@slots)
-  claim rules.starts_are_earliest(@slots, @breath)
-  claim rules.pins_are_on_time(@slots)
+  claim schedule_rules.speech_is_clear(@slots)
+  claim schedule_rules.leaves_a_breath(@slots, @breath)
+  claim schedule_rules.players_have_time(@slots)
+  claim schedule_rules.waits_its_turn(@slots)
+  claim schedule_rules.has_no_needless_silence(@slots)
+  claim start_rules.starts_are_earliest(@slots, @breath)
+  claim schedule_rules.pins_are_on_time(@slots)
 
   // The other fields hold the next item back for as long as any slot needs.
   claim every slot in @slots {
@@ -131,13 +133,13 @@ type Desk {
 
 // Whether the slot can come next, at its pinned time or else at its earliest.
 spec fn Desk.accepts(self, slot: Slot) -> Bool {
-  kept = rules.breath_kept_by(slot.item, @breath)
-  filler_rules.could_start_on(@slots, slot.item, slot.start, slot.player, kept)
+  kept = start_rules.breath_kept_by(slot.item, @breath)
+  start_rules.could_start_on(@slots, slot.item, slot.start, slot.player, kept)
     and if slot.item.timing is :pinned(start) {
       slot.start == start
     } else {
       every sooner in 0..slot.start {
-        not filler_rules.could_start(@slots, slot.item, sooner, @breath)
+        not start_rules.could_start(@slots, slot.item, sooner, @breath)
       }
     }
 }
@@ -181,7 +183,7 @@ fn Desk.fit(self, whole: Slot, min_play: Ms, pinned: Item) -> Slot? {
 }
 
 fn Desk.plays_up_to(self, time: Time) -> Bool {
-  claim result == any slot in @slots { rules.end_of(slot) >= time }
+  claim result == any slot in @slots { schedule_rules.end_of(slot) >= time }
 
   @finishes.any(finish => finish is some(end) and end >= time)
 }
@@ -189,7 +191,7 @@ fn Desk.plays_up_to(self, time: Time) -> Bool {
 // Whether the item could start at `due` if this slot were played first.
 fn Desk.is_ready_after(self, slot: Slot, item: Item, due: Time) -> Bool {
   proved require @accepts(slot)
-  claim result == filler_rules.could_start(@slots + [slot], item, due, @breath)
+  claim result == start_rules.could_start(@slots + [slot], item, due, @breath)
 
   var trial = copy self
   trial.place(slot)
@@ -197,8 +199,8 @@ fn Desk.is_ready_after(self, slot: Slot, item: Item, due: Time) -> Bool {
 }
 
 fn Desk.slot_at(self, start: Time, item: Item) -> Slot {
-  claim if filler_rules.could_start(@slots, item, start, @breath) {
-    filler_rules.has_usual_player(@slots, result, @breath)
+  claim if start_rules.could_start(@slots, item, start, @breath) {
+    start_rules.has_usual_player(@slots, result, @breath)
   }
 
   Slot { item, player: @choose_player(start, item.load), start }
@@ -206,7 +208,7 @@ fn Desk.slot_at(self, start: Time, item: Item) -> Slot {
 
 fn Desk.earliest_start(self, item: Item) -> Time {
   claim every start: Time {
-    filler_rules.could_start(@slots, item, start, @breath) == (start >= result)
+    start_rules.could_start(@slots, item, start, @breath) == (start >= result)
   }
 
   max(
