@@ -9,7 +9,6 @@ import ./proofread
 import ./running_order { DeadAir }
 import ./schedule { Change, Late, Schedule, Slot }
 import ./schedule_rules
-import ./start_rules
 import ./timecode { Ms }
 
 // Only `prepare` makes one of these, so its files have been through the old reader.
@@ -27,7 +26,7 @@ pub type Playout {
   claim schedule_rules.players_have_time(@slots)
   claim schedule_rules.waits_its_turn(@slots)
   claim schedule_rules.has_no_needless_silence(@slots)
-  claim start_rules.starts_are_earliest(@slots, @breath)
+  claim schedule_rules.starts_are_earliest(@slots, @breath)
   claim schedule_rules.pins_are_on_time(@slots)
   claim output_rules.is_dead_air_of(@dead_air, @slots)
   claim output_rules.lists_dead_air(output_rules.above_notes(@running_order, @notes), @dead_air)

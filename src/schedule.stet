@@ -33,7 +33,7 @@ pub fn arrange(items: [Item], breath: Ms = 0) -> Schedule {
       and schedule_rules.players_have_time(result.slots)
       and schedule_rules.waits_its_turn(result.slots)
       and schedule_rules.has_no_needless_silence(result.slots)
-      and start_rules.starts_are_earliest(result.slots, breath)
+      and schedule_rules.starts_are_earliest(result.slots, breath)
       and schedule_rules.pins_are_on_time(result.slots)
   }
 
@@ -97,7 +97,7 @@ type Desk {
   claim schedule_rules.players_have_time(@slots)
   claim schedule_rules.waits_its_turn(@slots)
   claim schedule_rules.has_no_needless_silence(@slots)
-  claim start_rules.starts_are_earliest(@slots, @breath)
+  claim schedule_rules.starts_are_earliest(@slots, @breath)
   claim schedule_rules.pins_are_on_time(@slots)
 
   // The other fields hold the next item back for as long as any slot needs.
@@ -131,21 +131,8 @@ type Desk {
     }
   }
 
-// Whether the slot can come next, at its pinned time or else at its earliest.
-spec fn Desk.accepts(self, slot: Slot) -> Bool {
-  kept = start_rules.breath_kept_by(slot.item, @breath)
-  start_rules.could_start_on(@slots, slot.item, slot.start, slot.player, kept)
-    and if slot.item.timing is :pinned(start) {
-      slot.start == start
-    } else {
-      every sooner in 0..slot.start {
-        not start_rules.could_start(@slots, slot.item, sooner, @breath)
-      }
-    }
-}
-
 fn Desk.place(edit self, slot: Slot) {
-  proved require @accepts(slot)
+  proved require start_rules.may_come_next(@slots, slot, @breath)
   claim @slots == old @slots + [slot]
 
   match slot.item.kind {
@@ -168,9 +155,10 @@ fn Desk.place(edit self, slot: Slot) {
 
 // Given a filler's slot as an ordinary song, returns what's played of it before the pinned item.
 fn Desk.fit(self, whole: Slot, min_play: Ms, pinned: Item) -> Slot? {
-  proved require @accepts(whole) and whole.item.timing == :filler(min_play)
+  proved require start_rules.may_come_next(@slots, whole, @breath)
+    and whole.item.timing == :filler(min_play)
   claim filler_rules.is_fitted(@slots, whole, pinned, result, @breath)
-  claim if result is some(played) { @accepts(played) }
+  claim if result is some(played) { start_rules.may_come_next(@slots, played, @breath) }
 
   :pinned(due) = pinned.timing else panic("fillers lead to a pinned item")
   if whole.start >= due or @plays_up_to(due) { return none }
@@ -190,7 +178,7 @@ fn Desk.plays_up_to(self, time: Time) -> Bool {
 
 // Whether the item could start at `due` if this slot were played first.
 fn Desk.is_ready_after(self, slot: Slot, item: Item, due: Time) -> Bool {
-  proved require @accepts(slot)
+  proved require start_rules.may_come_next(@slots, slot, @breath)
   claim result == start_rules.could_start(@slots + [slot], item, due, @breath)
 
   var trial = copy self

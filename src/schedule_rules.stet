@@ -3,6 +3,7 @@
 // end.
 import ./legacy { Player }
 import ./schedule { Slot }
+import ./start_rules
 import ./timecode { Ms }
 
 pub spec fn end_of(slot: Slot) -> Int { slot.start + slot.item.length }
@@ -91,4 +92,10 @@ pub spec fn has_no_needless_silence(slots: [Slot]) -> Bool {
         }
       }
   }
+}
+
+// Each item's start is allowed. Unless it's pinned, no earlier millisecond is, on any player. So
+// every overlap is as long as it can be.
+pub spec fn starts_are_earliest(slots: [Slot], breath: Ms) -> Bool {
+  every j in 0..slots.size { start_rules.may_come_next(slots[..j], slots[j], breath) }
 }
