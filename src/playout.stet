@@ -21,13 +21,7 @@ pub type Playout {
   pub readonly cue_files: List<CueFile>,
   pub readonly running_order: Text,
 }
-  claim schedule_rules.speech_is_clear(@slots)
-  claim schedule_rules.leaves_a_breath(@slots, @breath)
-  claim schedule_rules.players_have_time(@slots)
-  claim schedule_rules.waits_its_turn(@slots)
-  claim schedule_rules.has_no_needless_silence(@slots)
-  claim schedule_rules.starts_are_earliest(@slots, @breath)
-  claim schedule_rules.pins_are_on_time(@slots)
+  claim schedule_rules.all_hold(@slots, @breath)
   claim output_rules.is_dead_air_of(@dead_air, @slots)
   claim output_rules.lists_dead_air(output_rules.above_notes(@running_order, @notes), @dead_air)
 

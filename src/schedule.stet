@@ -27,16 +27,7 @@ pub data Late { line: Size, delay: Time }
 // allow. `breath` is how much of a song's intro or outro is heard between speech and singing.
 pub fn arrange(items: [Item], breath: Ms = 0) -> Schedule {
   proved require playlist_rules.fillers_lead_to_pins(items)
-  claim if succeeds {
-    schedule_rules.speech_is_clear(result.slots)
-      and schedule_rules.leaves_a_breath(result.slots, breath)
-      and schedule_rules.players_have_time(result.slots)
-      and schedule_rules.waits_its_turn(result.slots)
-      and schedule_rules.has_no_needless_silence(result.slots)
-      and schedule_rules.starts_are_earliest(result.slots, breath)
-      and schedule_rules.pins_are_on_time(result.slots)
-  }
-
+  claim if succeeds { schedule_rules.all_hold(result.slots, breath) }
   claim if succeeds {
     night_rules.is_night_of(items, items.size, result.slots, result.changes, breath)
   }
@@ -92,13 +83,7 @@ type Desk {
   speech_until: Time = 0,
   finishes: [Time?; 3] = [none; 3],  // When each player ends its last item, if it has had one.
 }
-  claim schedule_rules.speech_is_clear(@slots)
-  claim schedule_rules.leaves_a_breath(@slots, @breath)
-  claim schedule_rules.players_have_time(@slots)
-  claim schedule_rules.waits_its_turn(@slots)
-  claim schedule_rules.has_no_needless_silence(@slots)
-  claim schedule_rules.starts_are_earliest(@slots, @breath)
-  claim schedule_rules.pins_are_on_time(@slots)
+  claim schedule_rules.all_hold(@slots, @breath)
 
   // The other fields hold the next item back for as long as any slot needs.
   claim every slot in @slots {

@@ -6,6 +6,16 @@ import ./schedule { Slot }
 import ./start_rules
 import ./timecode { Ms }
 
+pub spec fn all_hold(slots: [Slot], breath: Ms) -> Bool {
+  speech_is_clear(slots)
+    and leaves_a_breath(slots, breath)
+    and players_have_time(slots)
+    and waits_its_turn(slots)
+    and pins_are_on_time(slots)
+    and has_no_needless_silence(slots)
+    and starts_are_earliest(slots, breath)
+}
+
 pub spec fn end_of(slot: Slot) -> Int { slot.start + slot.item.length }
 
 spec fn overlap(start: Int, end: Int, other_start: Int, other_end: Int) -> Bool {
@@ -25,7 +35,7 @@ spec fn talks_over(speech: Slot, other: Slot) -> Bool {
 }
 
 // Speech never overlaps singing or other speech, however far apart the two are in the playlist.
-pub spec fn speech_is_clear(slots: [Slot]) -> Bool {
+spec fn speech_is_clear(slots: [Slot]) -> Bool {
   every i in 0..slots.size {
     every j in 0..slots.size { i == j or not talks_over(slots[i], slots[j]) }
   }
@@ -33,7 +43,7 @@ pub spec fn speech_is_clear(slots: [Slot]) -> Bool {
 
 // If a song has any singing, nobody talks over the last `breath` of its intro, or the first
 // `breath` of its outro.
-pub spec fn leaves_a_breath(slots: [Slot], breath: Ms) -> Bool {
+spec fn leaves_a_breath(slots: [Slot], breath: Ms) -> Bool {
   every speech in slots {
     every song in slots {
       if speech.item.kind is :link
@@ -51,7 +61,7 @@ pub spec fn leaves_a_breath(slots: [Slot], breath: Ms) -> Bool {
 }
 
 // An item doesn't have to start loading until every earlier one on its player has ended.
-pub spec fn players_have_time(slots: [Slot]) -> Bool {
+spec fn players_have_time(slots: [Slot]) -> Bool {
   every j in 0..slots.size {
     every i in 0..j {
       if slots[i].player == slots[j].player {
@@ -81,7 +91,7 @@ pub spec fn pins_are_on_time(slots: [Slot]) -> Bool {
 
 // An item starts at once or by the end of an earlier one, unless it's pinned or no player could
 // have had it sooner.
-pub spec fn has_no_needless_silence(slots: [Slot]) -> Bool {
+spec fn has_no_needless_silence(slots: [Slot]) -> Bool {
   every j in 0..slots.size {
     slots[j].start == 0
       or slots[j].item.timing is :pinned(_)
@@ -96,6 +106,6 @@ pub spec fn has_no_needless_silence(slots: [Slot]) -> Bool {
 
 // Each item's start is allowed. Unless it's pinned, no earlier millisecond is, on any player. So
 // every overlap is as long as it can be.
-pub spec fn starts_are_earliest(slots: [Slot], breath: Ms) -> Bool {
+spec fn starts_are_earliest(slots: [Slot], breath: Ms) -> Bool {
   every j in 0..slots.size { start_rules.may_come_next(slots[..j], slots[j], breath) }
 }
