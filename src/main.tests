@@ -6,8 +6,7 @@ import server/scenarios {
 }
 import unix { FileControl }
 import ./legacy { Track }
-
-const header: Str = "kind,title,file,length,intro_end,outro_start,fade_start,load\n"
+import ./samples { filler_header, header, timed_header }
 
 fn with_tool(scene: fn()) {
   night = "{header}song,Mix,mix.flac,1:00:10,,59:50,1:00:00,\nlink,Ann,ann.wav,20,,,,\n"
@@ -117,8 +116,6 @@ test "each stretch of dead air gets its own warning, and the summary adds them u
   })
 }
 
-const timed_header: Str = header.replace("\n", ",start_at\n")
-
 test "the night waits for a pinned item, with a warning" with scenarios {
   with_tool(() => {
     write_file(
@@ -174,8 +171,6 @@ test "only the first pinned item that's really late is named, with its delay" wi
       == refusal(1, "night.csv: line 5: would start 0:00:01.000 late")
   })
 }
-
-const filler_header: Str = header.replace("\n", ",start_at,min_play\n")
 
 test "fillers are played, cut and left out to hit the news, and I'm told of each" with scenarios {
   with_tool(() => {

@@ -1,7 +1,5 @@
 import random
-import ./samples { link, pinned }
-
-const header: Str = "kind,title,file,length,intro_end,outro_start,fade_start,load\n"
+import ./samples { filler_header, header, link, pinned, timed_header }
 
 fn problem_with(text: Str) -> Text {
   _ = parse(text, 2000) catch e { return e.message }
@@ -139,34 +137,31 @@ expect problem_with("{header}song,,a,10")
 expect problem_with(header.replace("load", "load,Load") + "link,,a,1,,,,1,9")
   == "two columns are named load"
 
-const timed_header: Str = "start_at,{header}"
-
 test "start_at pins a song or a link, and a blank doesn't" {
-  rows = "0,link,,a,5,,,,\n ,song,,b,5,,,,\n1:00:00.001,song,,c,5,,,,\n"
+  rows = "link,,a,5,,,,,0\nsong,,b,5,,,,, \nsong,,c,5,,,,,1:00:00.001\n"
   expect parse("{timed_header}{rows}", 2000).map(item => item.timing)
     == [:pinned(0), :ordinary, :pinned(3_600_001)]
 }
 
-expect problem_with("{timed_header}noon,link,,a,5,,,,") == "line 2: start_at {timecode.expected}"
-expect problem_with("Start_At,{timed_header},,link,,a,5,,,,") == "two columns are named start_at"
+expect problem_with("{timed_header}link,,a,5,,,,,noon") == "line 2: start_at {timecode.expected}"
+expect problem_with("Start_At,{timed_header},link,,a,5,,,,,") == "two columns are named start_at"
 
-const filler_header: Str = "min_play,start_at,{header}"
-const filler_row: Str = "5,,song,,a,10,,,,\n"
-const ordinary_row: Str = ",,song,,a,10,,,,\n"
-const pinned_row: Str = ",60,link,,a,10,,,,\n"
+const filler_row: Str = "song,,a,10,,,,,,5\n"
+const ordinary_row: Str = "song,,a,10,,,,,,\n"
+const pinned_row: Str = "link,,a,10,,,,,60,\n"
 
 test "min_play makes a filler, from 0 to the song's length" {
-  rows = "0,,song,,a,10,,,,\n\n10,,song,,a,10,,,,\n{pinned_row}"
+  rows = "song,,a,10,,,,,,0\n\nsong,,a,10,,,,,,10\n{pinned_row}"
   expect parse("{filler_header}{rows}", 2000).map(item => item.timing)
     == [:filler(0), :filler(10_000), :pinned(60_000)]
 }
 
 test "min_play is a mistake on a link, on a pinned item or above the length" {
   (row, problem) = each(
-    ("0,,link,,a,10,,,,", "a link can't have min_play"),
-    ("0,30,song,,a,10,,,,", "a pinned item can't have min_play"),
-    ("10.001,,song,,a,10,,,,", "min_play is longer than the song"),
-    ("half,,song,,a,10,,,,", "min_play {timecode.expected}"),
+    ("link,,a,10,,,,,,0", "a link can't have min_play"),
+    ("song,,a,10,,,,,30,0", "a pinned item can't have min_play"),
+    ("song,,a,10,,,,,,10.001", "min_play is longer than the song"),
+    ("song,,a,10,,,,,,half", "min_play {timecode.expected}"),
   )
   expect problem_with("{filler_header}{row}\n{pinned_row}") == "line 2: {problem}"
 }

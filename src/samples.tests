@@ -1,6 +1,10 @@
-// Items for the tests to share.
+// Headings and items for the tests to share.
 import ./playlist { Item, Marks }
 import ./timecode { Ms }
+
+pub const header: Str = "kind,title,file,length,intro_end,outro_start,fade_start,load\n"
+pub const timed_header: Str = header.replace("\n", ",start_at\n")
+pub const filler_header: Str = header.replace("\n", ",start_at,min_play\n")
 
 pub fn song(length: Ms, intro_end: Ms, outro_start: Ms, fade_start: Ms, load: Ms = 0) -> Item {
   kind: playlist.Kind = :song(Marks { intro_end, outro_start, fade_start })

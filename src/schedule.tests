@@ -263,7 +263,7 @@ test "each item starts at the first millisecond that the rules allow" (
   }
 }
 
-// The rest is a model of pins and fillers, written from the ticket's words.
+// The rest is a model of pins and fillers, written from README.md's "Filling an hour".
 fn fits_at(earlier: [Slot], item: Item, start: Int, breath: Ms) -> Bool {
   Player.all.any(player => is_allowed(earlier, item, start, player, breath))
 }
@@ -320,7 +320,7 @@ data Segment {
   slack: (Short, Short),
 }
 
-test "pins and fillers are scheduled as the ticket says" (
+test "pins and fillers are scheduled as the slow model has them" (
   segments: List<Segment>,
   lateness: Short,
   short: Short,
