@@ -1,4 +1,5 @@
 // These tests run `write` on a simulated disk, which has no ACLs. test/empty_folder.py tries those.
+import sim
 import server/scenarios { check_all_or_nothing, check_concurrent, read_file, run_command }
 import ./main { refusal, with_tool }
 
@@ -32,30 +33,27 @@ test "a folder with anything in it is left alone" with scenarios {
   })
 }
 
-test "a folder that was shared with the playout machine stays shared" with scenarios {
-  with_tool(() => {
-    prepare_folder(0o2770, 50)
-    expect run_command("write night.csv out").exit_code == 0
-    expect mode_and_group("out") == (0o2770, 50)
-    expect mode_and_group("out/hour-01.cue") == (0o644, 50)
-  })
-}
-
 type SharedBits = Int where 0 <= it <= 0o77
 
 test "an empty folder keeps any group and permissions, and passes its group on if it's set to" (
   bits: SharedBits,
   passes_group_on: Bool,
   is_sticky: Bool,
-  group: u16,
+  drawn_group: u16,
 ) with scenarios {
   with_tool(() => {
-    mode = 0o700 + bits + 0o2000 * Int(passes_group_on) + 0o1000 * Int(is_sticky)
+    drawn_mode = 0o700 + bits + 0o2000 * Int(passes_group_on) + 0o1000 * Int(is_sticky)
+
+    // The first is how a folder is usually shared with the playout machine.
+    (mode, group, files_group): (Int, Int, Int) = each(
+      (0o2770, 50, 50),
+      (drawn_mode, drawn_group, if passes_group_on { drawn_group } else { 0 }),
+    )
     prepare_folder(mode, group)
     expect run_command("write night.csv out").exit_code == 0
-    expect mode_and_group("out") == (mode, Int(group))
+    expect mode_and_group("out") == (mode, group)
     for name in ["hour-01.cue", "hour-02.cue", "running-order.txt"] {
-      expect mode_and_group("out/{name}") == (0o644, if passes_group_on { Int(group) } else { 0 })
+      expect mode_and_group("out/{name}") == (0o644, files_group)
     }
   })
 }
@@ -74,15 +72,6 @@ test "wherever the disk fails, it only succeeds with the folder's permissions ke
   })
 }
 
-test "a night that's killed as it's saved is never in the wrong group" with scenarios {
-  with_tool(() => {
-    prepare_folder(0o2750, 50)
-    simulate(only: [:crash], () => { _ = run_command("write night.csv out") })
-    expect mode_and_group("out") == (0o2750, 50)
-    if mode_and_group("out/hour-01.cue") is some(found) { expect found == (0o644, 50) }
-  })
-}
-
 test "however a run ends, an empty folder is as it was, or has the whole night with its access"
     with scenarios {
   with_tool(() => {
@@ -90,7 +79,10 @@ test "however a run ends, an empty folder is as it was, or has the whole night w
     prepare_folder(0o2775, 77, "station")
     prepare_folder(mode, 50, "station/out")
     expect run_command("write night.csv plain").exit_code == 0
-    result = simulate(() => run_command("write night.csv station/out"))
+
+    // Kills get a search of their own, since one over every kind of fault only tries some of them.
+    faults: List<sim.FaultKind> = each([:crash], sim.FaultKind.all)
+    result = simulate(only: faults, () => run_command("write night.csv station/out"))
 
     expect mode_and_group("station/out") == (mode, 50)
     if names_in("station/out").is_empty() {
