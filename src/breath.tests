@@ -100,6 +100,22 @@ test "--breath leaves no dead air around a song that has no marks" with scenario
   })
 }
 
+test "--breath leaves no dead air around a song whose intro and outro are shorter" with scenarios {
+  with_tool(() => {
+    write_file(
+      "night.csv",
+      header + """
+        link,Ann,ann.wav,0:20,,,,
+        song,Tide,tide.flac,3:00,0:01,2:59.500,2:55,
+        link,Ben,ben.wav,0:10,,,,
+        """,
+    )
+    expect run_command("write night.csv out --breath 2") == CommandResult {
+      stdout: "Wrote 3 items in 0:03:30.000, with no dead air. The old reader agrees.\n",
+    }
+  })
+}
+
 test "--breath can make a pinned item late" with scenarios {
   with_tool(() => {
     write_file(

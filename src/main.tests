@@ -39,6 +39,35 @@ test "write makes cue files that the old reader reads as the running order has t
   })
 }
 
+test "a spreadsheet's night is written, and a second run leaves it as it was" with scenarios {
+  with_tool(() => {
+    write_file(
+      "night.csv",
+      "\u{feff},,,,,,,,\nFile,Kind,Title,Length,Load,Fade_Start,Outro_Start,Intro_End,Notes\n"
+        + " mix.flac ,SONG,Mix,1:00:10,,1:00:00,59:50,,live\n"
+        + "ann.wav,Link,Ann,20,,,,,\nmoons.flac,song,Moons,3:00,,,,0:10,\n",
+    )
+    expect run_command("write night.csv out") == CommandResult {
+      stdout: "Wrote 3 items in 1:03:10.000, with no dead air. The old reader agrees.\n",
+    }
+
+    expect run_command("timeline out") == CommandResult {
+      stdout: """
+              Start          End  Player  File
+        0:00:00.000  1:00:10.000  A       mix.flac
+        1:00:00.000  1:00:20.000  B       ann.wav
+        1:00:10.000  1:03:10.000  C       moons.flac
+
+        """,
+    }
+
+    names: List<Text> = ["hour-01.cue", "hour-02.cue", "running-order.txt"]
+    written = names.map(name => read_file("out/{name}") else panic("{name} is missing"))
+    expect run_command("write night.csv out") == refusal(3, "out: it already exists")
+    for at, name in names { expect read_file("out/{name}") == written[at] }
+  })
+}
+
 test "--load sets the loading time, and dead air gets a warning" with scenarios {
   with_tool(() => {
     expect run_command("write stings.csv quick") == CommandResult {
@@ -48,6 +77,11 @@ test "--load sets the loading time, and dead air gets a warning" with scenarios 
     expect run_command("write stings.csv slow --load 2.001") == CommandResult {
       stdout: "Wrote 4 items in 0:00:04.001, with 0:00:00.001 of dead air. The old reader agrees.\n",
       stderr: "segue: warning: 0:00:00.001 of dead air at 0:00:03.000, while item 4 loads\n",
+    }
+
+    expect run_command("write stings.csv slower --load 5") == CommandResult {
+      stdout: "Wrote 4 items in 0:00:07.000, with 0:00:03.000 of dead air. The old reader agrees.\n",
+      stderr: "segue: warning: 0:00:03.000 of dead air at 0:00:03.000, while item 4 loads\n",
     }
   })
 }

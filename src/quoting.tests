@@ -19,6 +19,7 @@ test "ditto marks and stray quotes are refused, and don't lose an item" with sce
       ("", "song,\"Heroes,heroes.flac,3:00,,,\nsong,Blue 12\",blue.flac,7:00,,,,\n", 2),
       (",notes", "{tide}new\n{tram}\"\r{ann},\"\n", 3),
       (",notes", "{ann},\"Hello.\nGood evening.\"\n", 2),
+      ("", "{ann}\n\"\n\",,,,,,,\nsong,Tide,tide.flac,3:00,,,,\n", 3),
       (",\"my\nnotes\"", "{ann},\n", 1),
     )
     write_file("night.csv", "{header.trim()}{headings}\n{rows}")

@@ -50,3 +50,16 @@ test "timeline refuses a cue file that's named for another hour" with scenarios 
       == refusal(1, "hour-07.cue: line 2: this cue belongs in hour-02.cue")
   })
 }
+
+test "timeline refuses a cue that was edited by hand" with scenarios {
+  with_tool(() => {
+    write_file(
+      "edited/hour-01.cue",
+      "CUES 1\nA 0 20000 ann.wav\nB 15000 180000 tide.flac\nEND 3e85bf99\n",
+    )
+    expect run_command("timeline edited") == refusal(
+      1,
+      "hour-01.cue: line 4: the checksum is wrong, so this file is damaged or doesn't follow the one before",
+    )
+  })
+}
