@@ -4,13 +4,13 @@ import file_details
 import file_trees
 import io
 import system
-import unix { Process }
 import ./folder_access
+import ./folder_refusal
 import ./legacy { CueFile }
 import ./playout { Playout }
 
 // Makes the folder appear whole or not at all. One that has anything in it may be on air, so it's
-// never replaced.
+// never replaced. folder_refusal.stet has the other reasons that a folder is refused.
 pub fn save(folder: Path, night: Playout) {
   claim before file_trees.save_tree_with(target, settings, _) {
     target == folder and not settings.replace_target
@@ -34,7 +34,7 @@ pub fn save(folder: Path, night: Playout) {
   // Access is settled before the first file is made, so none is ever there with the wrong access.
   claim before folder_access.pass_on(_, _) { add_file never called }
   claim before add_file(_, _, _) {
-    any open_if_present(_) returned found {
+    any open_if_folder(_, _) returned found {
       found is none or folder_access.pass_on(path: folder) returned _
     }
   }
@@ -46,7 +46,9 @@ pub fn save(folder: Path, night: Playout) {
     folder_access.pass_on,
   ]
 
-  replaced = open_if_present(folder)
+  kind = file_details.metadata(folder, follow: false)?.kind
+  folder_refusal.check_own_name(folder, kind)
+  replaced = open_if_folder(folder, kind)
 
   // The playout machine may run as another user, so the files aren't private.
   options = system.TreeOptions {
@@ -60,29 +62,14 @@ pub fn save(folder: Path, night: Playout) {
     if replaced is some(empty) { folder_access.pass_on(empty, folder) }
     for file in night.cue_files { add_file(edit tree, file.name, file.contents) }
     add_file(edit tree, "running-order.txt", night.running_order)
-  }) catch e {
-    if e.code == "exists" and replaced is some(found) and is_anothers_empty_folder(found) {
-      fail error.other("an empty folder has to be yours, or its owner can't be kept")
-    }
-
-    if e.code == "cross_device" { fail error.other("an empty folder can't be a mount point") }
-    fail e
+  }) catch error.Error(failure) {
+    if folder_refusal.from_save_error(failure, replaced) is some(refusal) { fail refusal }
+    fail failure
   }
 }
 
-fn open_if_present(folder: Path) -> io.Folder? {
-  kind = file_details.metadata(folder, follow: false)?.kind
-
-  // The night is put in place by renaming it to the folder's own name.
-  if folder.name() is none or kind == some(:link) {
-    fail error.other("the folder has to be given by its own name, and not as . or through a link")
-  }
-
-  if kind == some(:folder) { io.Folder.open_to_read(folder) } else { none }
-}
-
-fn is_anothers_empty_folder(folder: io.Folder) -> Bool {
-  file_details.metadata_of(folder).user != Process.user() and folder.list_names().is_empty()
+fn open_if_folder(path: Path, kind: system.FileKind?) -> io.Folder? {
+  if kind == some(:folder) { io.Folder.open_to_read(path) } else { none }
 }
 
 fn add_file(edit tree: file_trees.TreeWriter, name: Str, contents: [u8]) {

@@ -1,11 +1,11 @@
 // A save builds a night in a draft folder, and renames that over the empty one. This gives the
 // draft the empty folder's access first, so that the system gives each file what it would have had
 // there.
-import error
 import file_details
 import io
 import system
 import unix { FileControl, FileInfo }
+import ./folder_refusal { Refusal }
 
 // A save keeps its draft in a private folder, beside the one that it replaces. That has this prefix
 // and the same name, if they fit in the 255 bytes that a name can have.
@@ -35,23 +35,22 @@ pub fn pass_on(empty: io.Folder, path: Path) {
   ]
 
   name = path.name() else panic("a save refuses a path with no name")
-  if name.bytes.size > max_name_bytes {
-    fail error.other(
-      "an empty folder's access can't be kept if its name is over {max_name_bytes} bytes"
-    )
-  }
+  if name.bytes.size > max_name_bytes { fail Refusal.name_too_long(max_name_bytes) }
 
-  is_kept = copy_access(empty, open_draft(path, name)) catch e {
-    fail error.other("its group, permissions and ACLs can't be kept: {e.reason}")
-  }
-
-  if not is_kept {
-    fail error.other(
-      "its group, permissions and ACLs can't be kept, so check that you're in its group"
-    )
+  copy_access(empty, open_draft(path, name)) catch io.Error(failure) {
+    fail Refusal.access_not_kept(failure.reason)
   }
 }
 
+// The library's TreeWriter can add files, but gives no way to reach the folder that it's filling or
+// to set its access. That can't wait until after the save, or a run that's killed in between would
+// leave a night with the wrong access. So this looks for the draft on the disk.
+//
+// The library's docs give the private folder's name, but don't promise that the draft is the only
+// folder in it, and a later library could move either. A save into an empty folder would then be
+// refused, or get the wrong access. In cue_folder.tests, "an empty folder keeps any group and
+// permissions…" would notice. So would test/empty_folder.py, which also tries the longest name and
+// a killed save's private folder.
 fn open_draft(path: Path, name: system.FileName) -> io.Folder {
   // This reaches only the folder and its save's private one, so the program's limits allow it.
   parent = match FileInfo.open_parent(path, :manage) {
@@ -69,15 +68,15 @@ fn open_draft(path: Path, name: system.FileName) -> io.Folder {
   private.subfolder(draft.name)
 }
 
-// Returns whether the two then have the same access. The system may ignore part of a change.
-fn copy_access(from: io.Folder, to: io.Folder) -> Bool {
+// Fails unless the two then have the same access.
+fn copy_access(from: io.Folder, to: io.Folder) {
   wanted = access_of(from)
   inherited = access_of(to)
 
   // Someone who isn't in the group can inherit this bit, but would lose it by any change.
-  if wanted.mode & set_group_id != 0 and inherited == wanted { return true }
+  if wanted.mode & set_group_id != 0 and inherited == wanted { return }
 
-  if not file_details.copy_permissions(from, to) { return false }
+  if not file_details.copy_permissions(from, to) { fail Refusal.access_not_kept(none) }
   if inherited.acls.get(default_acl) != wanted.acls.get(default_acl) {
     acl = wanted.acls.get(default_acl) else no_acl
     if FileControl.set_attribute(to.handle, default_acl, acl) is :failed(reason) {
@@ -86,7 +85,9 @@ fn copy_access(from: io.Folder, to: io.Folder) -> Bool {
   }
 
   file_details.set_metadata(to, mode: wanted.mode)
-  access_of(to) == wanted
+
+  // The system may ignore part of a change, and still report success.
+  if access_of(to) != wanted { fail Refusal.access_not_kept(none) }
 }
 
 fn access_of(folder: io.Folder) -> Access {
