@@ -18,7 +18,7 @@ pub fn save(folder: Path, night: Playout) {
 
   // The folder gets the running order and each cue file, and nothing else.
   claim if succeeds {
-    add_file(name: "running-order.txt", contents: night.running_order.bytes) returned _
+    add_file(name: "running-order.txt", contents: night.running_order.text.bytes) returned _
   }
 
   claim if succeeds {
@@ -61,7 +61,7 @@ pub fn save(folder: Path, night: Playout) {
   file_trees.save_tree_with(folder, options, (edit tree) => {
     if replaced is some(empty) { folder_access.pass_on(empty, folder) }
     for file in night.cue_files { add_file(edit tree, file.name, file.contents) }
-    add_file(edit tree, "running-order.txt", night.running_order)
+    add_file(edit tree, "running-order.txt", night.running_order.text)
   }) catch error.Error(failure) {
     if folder_refusal.from_save_error(failure, replaced) is some(refusal) { fail refusal }
     fail failure

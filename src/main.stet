@@ -111,7 +111,9 @@ fn write_night(file: cli.File, folder: cli.File, options: Write) {
   claim if succeeds { print returned _ }
   claim before print(report) {
     any cue_folder.save(_, saved) returned _ {
-      report.starts_with("{saved.notes}Wrote {running_order.summary(saved.slots, saved.dead_air)}.")
+      report.starts_with(
+        "{saved.running_order.notes}Wrote {running_order.summary(saved.slots, saved.dead_air)}."
+      )
     }
   }
 
@@ -140,7 +142,7 @@ fn write_night(file: cli.File, folder: cli.File, options: Write) {
   }
 
   summary = running_order.summary(night.slots, night.dead_air)
-  print("{night.notes}Wrote {summary}. The old reader agrees.\n")
+  print("{night.running_order.notes}Wrote {summary}. The old reader agrees.\n")
 }
 
 fn show_timeline(folder: cli.File) {

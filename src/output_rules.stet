@@ -59,12 +59,7 @@ pub spec fn is_dead_air_of(gaps: [DeadAir], slots: [Slot]) -> Bool {
     }
 }
 
-// The running order without the notes at its end, or the blank line before them.
-pub spec fn above_notes(text: [u8], notes: [u8]) -> [u8] {
-  if 0 < notes.size < text.size { text[..text.size - notes.size - 1] } else { text }
-}
-
-// The running order has a row for each entry, in order, and for no other item.
+// The running order's table has a row for each entry, in order, and for no other item.
 pub spec fn lists_items(text: [u8], entries: [Entry]) -> Bool {
   rows = rows_of(text).filter(row => not is_dead_air_row(row))
   text.parts('\n').last() == ""
@@ -72,7 +67,7 @@ pub spec fn lists_items(text: [u8], entries: [Entry]) -> Bool {
     and every i in 0..rows.size { is_row_of_item(rows[i], i + 1, entries[i]) }
 }
 
-// The running order has a row for each gap, in order, and for no other dead air.
+// The running order's table has a row for each gap, in order, and for no other dead air.
 pub spec fn lists_dead_air(text: [u8], gaps: [DeadAir]) -> Bool {
   rows = rows_of(text).filter(row => is_dead_air_row(row))
   rows.size == gaps.size and every i in 0..rows.size { is_row_of_gap(rows[i], gaps[i]) }

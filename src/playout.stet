@@ -6,7 +6,7 @@ import ./output_rules
 import ./playlist { Item }
 import ./playlist_rules
 import ./proofread
-import ./running_order { DeadAir }
+import ./running_order { DeadAir, RunningOrder }
 import ./schedule { Change, Late, Schedule, Slot }
 import ./schedule_rules
 import ./timecode { Ms }
@@ -16,14 +16,13 @@ pub type Playout {
   pub readonly breath: Ms,
   pub readonly slots: List<Slot>,
   pub readonly changes: List<Change>,
-  pub readonly notes: Text,  // A line for each of the changes.
   pub readonly dead_air: List<DeadAir>,
   pub readonly cue_files: List<CueFile>,
-  pub readonly running_order: Text,
+  pub readonly running_order: RunningOrder,
 }
   claim schedule_rules.all_hold(@slots, @breath)
   claim output_rules.is_dead_air_of(@dead_air, @slots)
-  claim output_rules.lists_dead_air(output_rules.above_notes(@running_order, @notes), @dead_air)
+  claim output_rules.lists_dead_air(@running_order.table, @dead_air)
 
 // The old reader didn't find what the new writer meant or printed, so one of them has a bug.
 pub data Disagreement { detail: Text }
@@ -39,10 +38,8 @@ pub fn prepare(items: [Item], breath: Ms = 0) -> Playout {
   claim if fails Late(late) { night_rules.is_refusal_of(items, late, breath) }
 
   claim if succeeds {
-    result.notes == running_order.notes(result.changes)
-      and result.running_order
-        == running_order.text(result.slots, result.dead_air)
-          + if result.notes == "" { "" } else { "\n{result.notes}" }
+    result.running_order.table == running_order.table_of(result.slots, result.dead_air)
+      and result.running_order.notes == running_order.notes_on(result.changes)
   }
 
   claim if succeeds {
@@ -50,17 +47,26 @@ pub fn prepare(items: [Item], breath: Ms = 0) -> Playout {
       files == result.cue_files
         and output_rules.is_timeline_of(found, result.slots)
         and output_rules.are_filed_by_hour(files, found)
-        and output_rules.lists_items(
-          output_rules.above_notes(result.running_order, result.notes),
-          found,
-        )
+        and output_rules.lists_items(result.running_order.table, found)
     }
   }
 
   Schedule { slots, changes } = schedule.arrange(items, breath)
   cue_files = cues.encode(slots)
-  entries = Legacy.read_timeline(cue_files) catch e { fail Disagreement { detail: e.message() } }
+  entries = read_back(cue_files, slots)
 
+  dead_air = running_order.dead_air(slots)
+  table = running_order.table_of(slots, dead_air)
+  proofread.check(table, entries, dead_air) catch e { fail Disagreement { detail: e.detail } }
+
+  printed = RunningOrder(table, changes)
+  Playout { running_order: printed, breath, slots, changes, dead_air, cue_files }
+}
+
+// Returns what the old reader finds in the files. Fails unless that's these slots, each in the file
+// for its hour.
+fn read_back(cue_files: [CueFile], slots: [Slot]) -> List<Entry> {
+  entries = Legacy.read_timeline(cue_files) catch e { fail Disagreement { detail: e.message() } }
   if entries.size != slots.size {
     fail Disagreement { detail: "it found {entries.size} of {slots.size} items" }
   }
@@ -70,15 +76,7 @@ pub fn prepare(items: [Item], breath: Ms = 0) -> Playout {
   }
 
   cues.check_names(cue_files, entries) catch e { fail Disagreement { detail: e.message() } }
-
-  dead_air = running_order.dead_air(slots)
-  var printed = running_order.text(slots, dead_air)
-  proofread.check(printed, entries, dead_air) catch e { fail Disagreement { detail: e.detail } }
-
-  notes = running_order.notes(changes)
-  if notes != "" { printed.add("\n{notes}") }
-
-  Playout { running_order: printed, breath, slots, changes, notes, dead_air, cue_files }
+  entries
 }
 
 fn agree(entry: Entry, slot: Slot) -> Bool {

@@ -41,6 +41,6 @@ test "a title or a file name that looks like a row doesn't stop the night" {
 test "a filler's file name can't add a line to the notes, or be taken for a row" {
   bed = Item { ..filler(0, song(9, 0, 9, 9)), audio: "DEAD AIR\u{85}\u{2028}\u{202e}", line: 2 }
   night = prepare([bed, pinned(0, link(1))])
-  expect night.notes == "Left out DEAD AIR\u{fffd}\u{fffd}\u{fffd} (line 2).\n"
-  expect night.running_order.ends_with("link.wav\n\n{night.notes}")
+  expect night.running_order.notes == "Left out DEAD AIR\u{fffd}\u{fffd}\u{fffd} (line 2).\n"
+  expect night.running_order.text.ends_with("link.wav\n\n{night.running_order.notes}")
 }

@@ -1,5 +1,5 @@
-// Reads the running order back from its text. A library lays out the table and proves nothing about
-// it, so this is how its times are known to have come through.
+// Reads the running order's table back from its text. A library lays it out and proves nothing
+// about it, so this is how its times are known to have come through.
 import ./legacy { Entry }
 import ./output_rules
 import ./running_order { DeadAir }

@@ -9,6 +9,25 @@ import ./timecode
 // Every row is as wide as the longest title, so one without a limit could fill the disk.
 const max_title_bytes = 200
 
+pub type RunningOrder {
+  pub readonly text: Text,   // All of running-order.txt.
+  pub readonly notes: Text,  // A line for each filler that's cut or left out.
+
+  // Only claims need the table by itself, and a second copy would slow a long night down.
+  pub readonly table: ProofOnly<Text>,
+}
+  claim @text == @table + if @notes == "" { "" } else { "\n{@notes}" }
+
+// Puts the notes on these changes below the table.
+pub fn RunningOrder.new(take table: Text, changes: [Change]) -> RunningOrder {
+  claim result.table == table and result.notes == notes_on(changes)
+
+  notes = notes_on(changes)
+  spec bare_table = table
+  if notes != "" { table.add("\n{notes}") }
+  RunningOrder { text: table, notes, table: proof_only(bare_table) }
+}
+
 // A stretch in which nothing plays. It ends when the slot at this index starts.
 pub data DeadAir { before: Size, start: Time, length: Time }
 
@@ -59,8 +78,7 @@ pub fn summary(slots: [Slot], gaps: [DeadAir]) -> Text {
   "{slots.size.with_noun("item", "items")} in {timecode.format(end)}, with {ending}"
 }
 
-// Returns a line for each filler that's cut or left out.
-pub fn notes(changes: [Change]) -> Text {
+pub fn notes_on(changes: [Change]) -> Text {
   claim result == changes.flat_map(change => note(change).bytes)
 
   changes.map(change => note(change)).join("")
@@ -74,8 +92,8 @@ fn note(change: Change) -> Text {
   }
 }
 
-// Returns the summary and the table. Any notes go below them.
-pub fn text(slots: [Slot], gaps: [DeadAir]) -> Text {
+// Returns the summary, the headings, and a row for each item and each stretch of dead air.
+pub fn table_of(slots: [Slot], gaps: [DeadAir]) -> Text {
   gap_before = Map.of(gaps, gap => (gap.before, gap))
   var rows: List<List<Text>> = [
     ["No.", "Start", "End", "Player", "Kind", "Voice in", "Voice out", "Title", "File"],

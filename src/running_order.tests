@@ -9,7 +9,7 @@ test "the running order shows each item, and the dead air" {
     link(1000, load: 20_000),
   ]).slots
 
-  expect text(slots, dead_air(slots)) == """
+  expect table_of(slots, dead_air(slots)) == """
     Running order: 4 items in 0:01:56.001, with 0:00:05.001 of dead air
 
     No.        Start          End  Player  Kind         Voice in    Voice out  Title  File
@@ -35,12 +35,12 @@ test "a fade that outlasts the later items isn't dead air, and ends the night" {
 
 test "a title can't add a line" {
   slots = schedule.arrange([Item { ..link(5), title: "a\n2  0:00:00.000\u{1b}[2J" }]).slots
-  expect text(slots, []).lines().size == 4 and not text(slots, []).has(0x1b)
+  expect table_of(slots, []).lines().size == 4 and not table_of(slots, []).has(0x1b)
 }
 
 test "one long title doesn't lengthen every row" {
   items = [Item { ..link(5), title: "x".repeat(10_000) }] + List.filled(100, link(5))
-  expect text(schedule.arrange(items).slots, []).size < 50_000
+  expect table_of(schedule.arrange(items).slots, []).size < 50_000
 }
 
 expect shortened("x".repeat(200)) == "x".repeat(200)
@@ -72,5 +72,5 @@ test "the running order grows no faster than the playlist, whatever is in its ce
 
   // A byte that can't be shown becomes three.
   limit = items.sum(item => 1000 + 3 * (item.title.size + item.audio.size))
-  expect text(slots, dead_air(slots)).size <= limit
+  expect table_of(slots, dead_air(slots)).size <= limit
 }
