@@ -5,6 +5,10 @@ import ./output_rules
 import ./schedule { Slot }
 import ./timecode
 
+// A file's cues come between its CUES line and its MORE or END line.
+const lines_above_cues = 1
+const lines_below_cues = 1
+
 // The slots have to be in the order of their starts.
 pub fn encode(slots: [Slot]) -> List<CueFile> {
   var files = List<CueFile>(), lines = "", previous_start = 0, checksum = u32(0)
@@ -43,7 +47,7 @@ pub fn check_names(files: [CueFile], entries: [Entry]) {
       }
     }
 
-    count = file.contents.count(byte => byte == '\n') - 2
+    count = file.contents.count(byte => byte == '\n') - lines_above_cues - lines_below_cues
     check_name(file, entries[first..first + count])
     first += count
   }
@@ -57,7 +61,8 @@ fn check_name(file: CueFile, entries: [Entry]) {
   for at, entry in entries {
     name = file_name(entry.start)
     if file.name != name {
-      fail Unreadable { file: file.name, line: at + 2, reason: "this cue belongs in {name}" }
+      line = lines_above_cues + at + 1
+      fail Unreadable { file: file.name, line, reason: "this cue belongs in {name}" }
     }
   }
 }
