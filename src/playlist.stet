@@ -85,8 +85,8 @@ pub fn parse(text: Str, default_load: Ms) -> List<Item> {
 
   var items = List<Item>()
   while next_filled_row(edit reader) {
-    invariant playlist_rules.is_csv(reader.remaining())
-      == playlist_rules.is_csv(csv.without_bom(text, true))
+    invariant playlist_rules.is_one_line_csv(reader.remaining())
+      == playlist_rules.is_one_line_csv(csv.without_bom(text, true))
     invariant rows[items.size + 1..] == playlist_rules.filled_rows(reader.remaining())
     invariant every i in 0..items.size {
       playlist_rules.is_item_of(items[i], names, rows[i + 1], default_load)
@@ -112,17 +112,18 @@ pub fn parse(text: Str, default_load: Ms) -> List<Item> {
       playlist_rules.has_one_timing(playlist[at - 1], items[at - 1], names, rows[at], default_load)
     }
 
-    if item.timing is :ordinary { check_no_trailing_fillers(items) }
+    if item.timing is :ordinary { check_no_filler_awaits_a_pin(items) }
     items.push(item)
   }
 
-  check_no_trailing_fillers(items)
+  check_no_filler_awaits_a_pin(items)
   if items.is_empty() { fail Mistake { message: "there are no items" } }
   items
 }
 
-// Only a pinned item can end a run of fillers.
-fn check_no_trailing_fillers(items: [Item]) {
+// Only a pinned item can end a run of fillers. So this is called with the items so far wherever
+// something else comes next, which is an ordinary item or the end of the file.
+fn check_no_filler_awaits_a_pin(items: [Item]) {
   claim fails == (items.last()?.timing is some(:filler(_)))
 
   last_other = items.find_last_where(item => item.timing is not :filler(_))
@@ -140,37 +141,49 @@ spec fn is_usable(reader: csv.Reader) -> Bool {
     and reader.max_cells == Size.largest()
 }
 
-// Returns false if only blank rows are left. A spreadsheet saves one as a line of commas.
+// Calls `next_one_line_row` until it finds one that isn't blank, and returns false if there's none.
+// A spreadsheet saves a blank row as a line of commas.
 fn next_filled_row(edit reader: csv.Reader) -> Bool {
   proved require is_usable(reader)
   spec rows = playlist_rules.filled_rows((old reader).remaining())
-  spec is_csv = playlist_rules.is_csv((old reader).remaining())
-  claim if is_csv { succeeds }
+  spec is_one_line_csv = playlist_rules.is_one_line_csv((old reader).remaining())
+  claim if is_one_line_csv { succeeds }
   claim if succeeds {
-    is_usable(reader) and playlist_rules.is_csv(reader.remaining()) == is_csv
+    is_usable(reader) and playlist_rules.is_one_line_csv(reader.remaining()) == is_one_line_csv
   }
 
   claim if succeeds and result {
     rows == [reader.row] + playlist_rules.filled_rows(reader.remaining())
   }
 
-  claim if succeeds and not result { rows.size == 0 and is_csv }
+  claim if succeeds and not result { rows.size == 0 and is_one_line_csv }
 
   loop {
-    invariant is_usable(reader) and playlist_rules.is_csv(reader.remaining()) == is_csv
+    invariant is_usable(reader)
+      and playlist_rules.is_one_line_csv(reader.remaining()) == is_one_line_csv
     invariant playlist_rules.filled_rows(reader.remaining()) == rows
 
-    has_row = reader.next() catch e {
-      problem = "line {e.line}: {e.kind.message()}"
-      is_broken = e.line > reader.line or e.kind is :bare_cr
-      fail Mistake {
-        message: if is_broken { "line {reader.line}: {line_break} ({problem})" } else { problem },
-      }
-    }
-
-    if not has_row { return false }
-    check_one_line(reader.row, reader.line)
+    if not next_one_line_row(edit reader) { return false }
     if not reader.row.all(value => value.is_blank()) { return true }
+  }
+}
+
+// Returns false at the end of the file. Fails if the row is malformed, or has a line break in it.
+fn next_one_line_row(edit reader: csv.Reader) -> Bool {
+  has_row = reader.next() catch e { fail malformed_row(e, reader.line) }
+  if has_row { check_one_line(reader.row, reader.line) }
+  has_row
+}
+
+fn malformed_row(fault: csv.ParseError, row_line: Size) -> Mistake {
+  problem = "line {fault.line}: {fault.kind.message()}"
+
+  // A malformed row has no cells to look in. But a row only reaches a later line by a line break
+  // inside quotes, and a lone CR is a line break too. The stray quote may be far above the fault,
+  // so the line where the row begins is named first.
+  has_line_break = fault.line > row_line or fault.kind is :bare_cr
+  Mistake {
+    message: if has_line_break { "line {row_line}: {line_break} ({problem})" } else { problem },
   }
 }
 

@@ -191,7 +191,7 @@ fn cells_of(item: Item) -> List<Text> {
 }
 
 // The claims take the library's word for how a file splits into cells.
-test "any playlist with no line break in a title reads back, with its columns in any order" (
+test "any playlist reads back in any order of columns, or is refused for a title's line break" (
   first: Item,
   others: List<Item>,
   seed: u32,

@@ -8,7 +8,7 @@ import ./timecode
 // and no other.
 pub spec fn is_playlist_of(items: [Item], text: [u8], default_load: Int) -> Bool {
   rows = filled_rows(csv.without_bom(text, true))
-  is_csv(csv.without_bom(text, true))
+  is_one_line_csv(csv.without_bom(text, true))
     and rows.size > 1
     and has_columns(names_in(rows[0]))
     and are_items_of(items, names_in(rows[0]), rows[1..], default_load)
@@ -23,7 +23,7 @@ pub spec fn fillers_lead_to_pins(items: [Item]) -> Bool {
 }
 
 // Its quotes and line endings are well formed, and each row is on one line, even if it's blank.
-pub spec fn is_csv(text: [u8]) -> Bool {
+pub spec fn is_one_line_csv(text: [u8]) -> Bool {
   csv.is_table(text, ',', Size.largest())
     and every row in csv.table_of(text, ',') { is_one_line(row) }
 }

@@ -2,8 +2,9 @@
 
 pub const hour = 3_600_000
 
-// A length, a mark or a loading time. The delay in a cue can be a length plus a loading time, and
-// has at most nine digits, so each is kept under 100 hours.
+// Any time that a user gives: a length, a mark, a loading time, a pinned time, a min_play or the
+// breath. The delay in a cue has at most nine digits, and can be a length plus a loading time, or
+// the whole wait for a pinned time. So each is kept under 100 hours.
 pub type Ms = Int where 0 <= it < 100 * hour
 
 pub const expected: Str = "must be a time such as 2.5, 3:35 or 1:02:03.040, under 100 hours"
