@@ -1,8 +1,26 @@
 # segue
-Writes the playout files for an overnight radio stream. It overlaps songs and recorded links on three players, without talking over the singing. It replaces the old C writer in legacy/, which puts items back to back, and has the old C reader check each night before it's saved.
+segue prepares an overnight radio stream that plays with nobody in the studio. You give it a playlist of songs and *links*, which are the spoken pieces that presenters record beforehand. It works out when each of those items should start, and on which of the station's three players, so that they overlap without anyone talking over the singing.
 
-## Running it
-Build it with `stet release -o out/segue`, which needs a C compiler. Keep the whole of out/ together.
+It writes *cue files*, which tell the station's playout machine what to play and when, and a *running order*, which is the same night as a table for people to read.
+
+The station's older C code is in legacy/. segue replaces its writer, which could only put items back to back. It keeps the part that reads cue files, which it calls *the old reader*, and has that check each night before it's saved.
+
+## Writing your first night
+Build the program with `stet release -o out/segue`, which needs a C compiler. If you move it, keep the whole of out/ together.
+
+A playlist has a row for each item, in the order of play. This one is [examples/night.csv](examples/night.csv):
+
+    kind,title,file,length,intro_end,outro_start,fade_start,load
+    link,Ann opens the night,links/ann-1.wav,0:21.400,,,,
+    song,Harbour Lights,music/harbour.flac,3:35,0:12.500,3:20,3:25,
+    song,Slow Tram,music/tram.flac,4:02.250,0:08,3:55,3:50,4
+    link,Ben on the weather,links/ben-1.wav,0:09,,,,
+    song,Paper Moons,music/moons.flac,2:58,0:15,2:41,2:50,
+    link,Ann signs off,links/ann-2.wav,0:14,,,,
+
+Each song has three *marks*. The singing in Harbour Lights begins at 0:12.500 and ends at 3:20, and the song starts to fade at 3:25. The music before the singing is its *intro*, and the music after it is its *outro*.
+
+From the top of this project, `write` turns that playlist into a new folder named tonight:
 
     $ out/segue write examples/night.csv tonight
     Wrote 6 items in 0:10:32.900, with no dead air. The old reader agrees.
@@ -15,48 +33,49 @@ Build it with `stet release -o out/segue`, which needs a C compiler. Keep the wh
       2  0:00:08.900  0:03:43.900  B       song  0:00:21.400  0:03:28.900  Harbour Lights       music/harbour.flac
       3  0:03:33.900  0:07:36.150  A       song  0:03:41.900  0:07:28.900  Slow Tram            music/tram.flac
 
+Harbour Lights starts on player B while Ann is still talking, and its singing begins just as she stops. The night has no *dead air*, which is time when nothing is playing.
+
+Beside the running order, the folder has a cue file such as hour-01.cue for each hour in which an item starts. legacy/cues.h describes their format. `timeline` prints what the old reader finds in them:
+
     $ out/segue timeline tonight | head -3
           Start          End  Player  File
     0:00:00.000  0:00:21.400  A       links/ann-1.wav
     0:00:08.900  0:03:43.900  B       music/harbour.flac
 
-`write` makes a folder, which has to be new or empty. Give it by its own name, and not as `.` or through a symbolic link, though the folders above it may be links. It holds the running order, and a cue file such as hour-01.cue for each hour in which an item starts. legacy/cues.h describes their format. `timeline` prints what the old reader finds in such a folder.
-
-The exit code is 1 for a mistake in the playlist or the cue files or a pinned item that would be late, 2 for a wrong option or input that can't be read, 3 if output can't be written, and 4 if the old reader disagrees with the new writer or the running order.
-
-## Writing into an empty folder
-The folder keeps its group, mode, ACL and default ACL, and the night's files get the group, mode and ACL that any other file made there would. However a run ends, the folder is either as it was, or holds the whole night with that access.
-
-To do that, `write` builds a folder beside it with the same access, and puts that in its place. So it exits with 3, says why and leaves the folder as it was, unless:
-- The folder is yours, and you can write both in it and in the folder above it. It can't be a mount point.
-- You may give a folder its group and mode, which usually means that you're in that group.
-- Any ACLs are Linux's POSIX ones. Other kinds, such as NFSv4's, aren't copied.
-- Its name is at most 238 bytes.
+The folder has to be new or empty, so a night is never written over. To run the example again, remove tonight or choose another name.
 
 ## The playlist
-It's a CSV file in UTF-8, with a row for each item in the order of play, as in [examples/night.csv](examples/night.csv). It needs each of these columns once, except that start_at and min_play are optional. It may have others.
-
-Each row is one line. A cell can't have a line break (LF or CR), in any column or heading, because a note of several lines looks just like rows that a stray quote or a ditto mark (`"`) has swallowed. A quoted cell may have commas and doubled quotes, rows may end in CRLF, and blank rows are skipped.
+A playlist is a CSV file in UTF-8, as a spreadsheet saves it. It needs each of these columns once, except that start_at and min_play are optional. It may have others, which are ignored.
 
 | Column | Holds | If it's blank |
 |-|-|-|
-| kind | `song`, or `link` for speech | |
+| kind | `song`, or `link` for speech | it's refused |
 | title | what the running order calls it | there's no title |
-| file | the audio file's name, which isn't opened | |
-| length | how long it plays | |
+| file | the audio file's name, which isn't opened | it's refused |
+| length | how long it plays | it's refused |
 | intro_end | where a song's singing begins | it's sung from the start |
 | outro_start | where its singing ends | it's sung to the end |
 | fade_start | where the next item may come in | the next item waits for the end |
-| load | how long a player takes to load it | `--load TIME`, which is 2 seconds by default |
-| start_at | the time that it's pinned to, from the start of the stream | it starts as early as it can |
-| min_play | the least that's worth playing of a song that's a filler | it's always played whole |
+| load | how long any player takes to load this item | it takes `--load TIME`, which is 2 seconds by default |
+| start_at | a fixed time for it to start, counted from the start of the stream | it starts as early as it can |
+| min_play | the least that's worth playing of a spare song | it's always played whole |
+
+An item with a start_at, such as the news, is *pinned* to that time. A song with a min_play is a *filler*, which may be cut short or left out so that a pinned item starts on time. [Filling an hour](#filling-an-hour) shows both.
 
 A time is written as `2.5` (seconds), `3:35` or `1:02:03.040`, and is under 100 hours. The three marks count from the start of the song, and a link has none. For an instrumental, mark as singing whatever shouldn't be talked over.
 
-Each item that isn't pinned starts as early as it can. A link waits for the fade, the singing and any other link. A song waits for the fade, and comes in under a link so that the singing begins as the link ends, though it never starts before the link does. `--breath` parts the speech from the singing, as below. If no player is ready, the item waits. Any dead air gets a warning, and a line in the running order.
+Each row is one line. A cell can't have a line break (LF or CR), in any column or heading, because a note of several lines looks just like rows that a stray quote or a ditto mark (`"`) has swallowed. A quoted cell may have commas and doubled quotes, rows may end in CRLF, and blank rows are skipped.
+
+## When each item starts
+Each item that isn't pinned starts as early as it can:
+- A link waits until earlier songs have reached their fades and been sung, and until any other link has ended.
+- A song waits for the fade of the song before it. It comes in under a link so that its singing begins as the link ends, though it never starts before the link does.
+- Any item waits until a player has finished and had time to load it.
+
+If that leaves any dead air, you get a warning, and the running order has a line for it.
 
 ## Leaving a breath
-`--breath TIME` is how much music is heard between speech and singing. It's written like any other time, and is 0 by default. Here Ann stops at 0:21.400, and the singing begins a second and a half later:
+A *breath* is a little music between speech and singing, and `--breath TIME` says how long it is. It's written like any other time, and is 0 by default. Here Ann stops at 0:21.400, and the singing begins a second and a half later:
 
     $ out/segue write examples/night.csv relaxed --breath 1.5
     Wrote 6 items in 0:10:35.900, with no dead air. The old reader agrees.
@@ -102,14 +121,37 @@ That goes for the closing instrumental too. If it would take the only player tha
 
 A cut song's cue has the shorter length, and any marks beyond the cut move to the cut. A filler that's left out has no cue, row or number, and isn't counted. The lines about fillers are also at the end of the running order.
 
+## The night's folder
+Give the folder by its own name, and not as `.` or through a symbolic link, though the folders above it may be symbolic links. However a run ends, the folder is either as it was, or holds the whole night.
+
+An engineer may have made an empty folder for you, with the access that the playout machine needs. Such a folder keeps its group, its mode and its access control lists (its ACL and default ACL). From the moment that the night appears, its files have the group, mode and ACL that any other file made there would.
+
+To do that, `write` builds a folder beside the empty one with the same access, and puts that in its place. So it exits with 3, says why and leaves the folder as it was, unless all of these are true:
+- The folder is yours, and you can write both in it and in the folder above it.
+- It isn't a mount point.
+- You may give a folder its group and mode, which usually means that you're in that group.
+- Any ACLs are Linux's POSIX ones. Other kinds, such as NFSv4's, aren't copied.
+- Its name is at most 238 bytes.
+
+## Exit codes
+| Code | Means |
+|-|-|
+| 0 | The command succeeded. |
+| 1 | The playlist or the cue files have a mistake, or a pinned item would be late. |
+| 2 | An option is wrong, or the input can't be read. |
+| 3 | The output can't be written. |
+| 4 | The old reader disagrees with segue's cue files or its running order, so nothing was written. |
+
 ## What's proved, checked and tested
-**Proved of the playlist** (src/playlist_rules.stet, src/timecode.stet):
+What's *proved* has been shown by Stet's compiler to hold for every input. What's *checked* is looked at on every run, and nothing is written if it's wrong. What's *only tested* has been tried on examples and on generated inputs.
+
+**These are proved of the playlist:**
 - An accepted playlist has each required column once, no optional one twice, no line break in any cell and no filler out of place.
 - Each row that isn't blank becomes one item, in order, with the values in its cells. A blank cell gives what the table above says.
 - A playlist in UTF-8 is only refused if it's malformed CSV, a cell has a line break, a column is missing or repeated, there are no items, a row has a mistake, or a filler is out of place.
 - Times are read and printed exactly, to the millisecond.
 
-**Proved of the schedule,** for any playlist and any breath (src/schedule_rules.stet, src/start_rules.stet, src/filler_rules.stet, src/night_rules.stet):
+**These are proved of the schedule,** for any playlist and any breath:
 - Speech never overlaps marked singing or another link.
 - Speech stays `--breath` away from a song's singing, as far as that song's intro and outro allow. A song with no intro or outro gets no breath there.
 - An item starts no sooner than its loading time after every earlier item on its player has ended.
@@ -121,12 +163,12 @@ A cut song's cue has the shorter length, and any marks beyond the cut move to th
 - There's silence before an item only if it's pinned, or no player could have had it ready sooner.
 - Every millisecond in which nothing plays, up to the last item, is counted as dead air, and nothing else is.
 
-**Checked on every run** (src/playout.stet, src/cues.stet, src/proofread.stet):
+**These are checked on every run** of `write`:
 - The old reader decodes the cue files, and has to find the schedule's starts to the millisecond, with its players, lengths and file names.
 - Each cue has to be in the file that's named for its hour. `timeline` checks that too.
 - The running order's table is read back from its printed text. It has to have a row for each item that the old reader found, with the same start, end and player, a row for each stretch of dead air, and no other rows.
 
-**Proved of `write`** (src/main.stet, src/cue_folder.stet):
+**These are proved of `write`:**
 - A night is only saved after passing those checks. It's the night in the playlist that you named, with your `--load` and `--breath`, and it goes to the folder that you named.
 - That folder is given each of the night's files, and no other.
 - If it was an empty folder, the step that copies its access has succeeded before any of the files is made. What that step does is only tested.
@@ -136,13 +178,29 @@ A cut song's cue has the shorter length, and any marks beyond the cut move to th
 
 The proofs take Stet's own libraries on trust, including how a CSV file splits into cells, and what counts as a space. They go by your marks and lengths, since the audio is never opened.
 
-**Only tested:**
-- That a good night passes the checks.
-- That each line under the headings is exactly one item unless it's blank. That follows from what's proved of rows and cells, if the CSV library splits them rightly.
-- That `--breath` is 0 by default, and that one that isn't a time exits with 2.
-- The running order's other columns, such as "Voice in" and "Voice out", the item's number and the cause in a warning, what the notes about fillers say, the wording of mistakes, the playlist's line numbers, that a late night prints its line and delay and exits with 1, and what `timeline` prints.
-- All of the C. It runs in a sandbox, with no access to your files.
-- That the checked bytes reach the disk, and that the folder appears whole or not at all, whatever fails.
-- That an empty folder keeps its access and passes it on to the files, from the moment that the night appears. ACLs are tested on a real disk, and kills and power cuts on a simulated one.
+**These are only tested:**
+- A good night passes the checks.
+- Each line under the headings is exactly one item unless it's blank. That follows from what's proved of rows and cells, if the CSV library splits them rightly.
+- `--breath` is 0 by default, and one that isn't a time exits with 2.
+- A late night prints its line and its delay, and exits with 1.
+- The rest of what's printed is right. That's the running order's other columns, such as "Voice in" and "Voice out", the item's number and the cause in a warning, what the notes about fillers say, the wording of mistakes, the playlist's line numbers, and what `timeline` prints.
+- The C code works. It runs in a sandbox, with no access to your files.
+- The checked bytes reach the disk, and the folder appears whole or not at all, whatever fails.
+- An empty folder keeps its access and passes it on to the files, from the moment that the night appears. ACLs are tested on a real disk, and kills and power cuts on a simulated one.
 
 A million items take about 2.5 seconds and 900 MB.
+
+## Changing the program
+`stet prove --thorough` proves the claims, and `stet test --thorough --scripts` runs the tests. [NOTES.md](NOTES.md) has the rules that must always hold, and the finer points of what the program does.
+
+The claims are written in terms of these files in src/, which are kept apart from the code that they judge:
+
+| File | Says |
+|-|-|
+| playlist_rules.stet | what a playlist means |
+| schedule_rules.stet | what every schedule has to keep to, as a listener or an engineer would check it |
+| start_rules.stet | when an item starts, and on which player |
+| filler_rules.stet | how much of a filler is played |
+| night_rules.stet | what the whole night is, or why it's refused |
+| night_lemmas.stet | why those rules allow only one answer |
+| output_rules.stet | what the cue files and the running order have to show |
